@@ -1,0 +1,62 @@
+// One child: what they're doing, and how far that would take them with nobody in the way.
+// Everything is measured from their own seat toward the middle, so the same code serves both sides.
+import ./road { Slide }
+
+pub const max_puff = 200
+
+// The energy that leaning and bracing use up.
+pub type Puff = Int where 0 <= it <= max_puff
+
+// What a player can ask for.
+pub type Move = sit | lean | brace | retreat
+
+// In each tick, a child goes `twelfths` of the way that the car would throw them, and `effort`
+// steps further. A stance with `ticks` runs its course, and the others last until the player
+// changes them.
+pub table Stance | twelfths: u8 | effort: i8 | puff: i8 | ticks: Size {
+  sitting        | 3            | -3         | 2        | 0
+  leaning        | 8            | 10         | -2       | 0
+  bracing        | 0            | 0          | -3       | 0
+  retreating     | 8            | -60        | 0        | 8
+  winded         | 6            | -3         | 2        | 30
+}
+
+table Move.stance(self) -> Stance {
+  :sit     => :sitting
+  :lean    => :leaning
+  :brace   => :bracing
+  :retreat => :retreating
+}
+
+pub type Child {
+  pub readonly stance: Stance = :sitting,
+  pub readonly puff: Puff = max_puff,
+  ticks_left: Size = 0,
+}
+
+pub fn Child.new() -> Child { Child {} }
+
+// A move is ignored while a stance runs its course, so a key that repeats gains nothing.
+pub fn Child.choose(edit self, move: Move) {
+  if @ticks_left == 0 { @begin(move.stance()) }
+}
+
+fn Child.begin(edit self, stance: Stance) {
+  @stance = stance
+  @ticks_left = stance.ticks
+}
+
+// How many steps the child would move in this tick if nothing stopped them.
+pub fn Child.urge(self, slide: Slide) -> Int {
+  slide * Int(@stance.twelfths) / 12 + Int(@stance.effort)
+}
+
+pub fn Child.end_tick(edit self) {
+  @puff = (@puff + Int(@stance.puff)).clamp(0, max_puff)
+  if @ticks_left > 0 {
+    @ticks_left -= 1
+    if @ticks_left == 0 { @begin(:sitting) }
+  } else if @puff == 0 {
+    @begin(:winded)
+  }
+}

@@ -1,0 +1,64 @@
+// The middle seat, which is marked off in strips, and how much of it each child covers.
+import ./sides { Pair, Side }
+
+pub const strip_count = 16
+pub const strip_width = 150
+pub const seat_width = strip_count * strip_width
+
+// How many steps a child has come from the edge of their own seat.
+pub type Reach = Int where 0 <= it <= seat_width
+
+// Strips are numbered from the left.
+pub type Strip = Int where 0 <= it < strip_count
+
+// How many steps a child tries to move in one tick. A child who's anchored can't be pushed.
+pub data Push { steps: Int, is_anchored: Bool = false }
+
+pub type Seat { pub readonly reach: Pair<Reach> }
+  // The children never overlap.
+  claim @reach.left + @reach.right <= seat_width
+
+pub fn Seat.new() -> Seat { Seat { reach: Pair { left: 0, right: 0 } } }
+
+// A child holds the strips that they cover completely.
+pub fn Seat.holds(self, side: Side, strip: Strip) -> Bool {
+  strips_from_own_seat = if side is :left { strip + 1 } else { strip_count - strip }
+  strips_from_own_seat * strip_width <= @reach.of(side)
+}
+
+pub fn Seat.strips_held(self, side: Side) -> Size {
+  claim every strip: Strip {
+    @holds(side, strip)
+      == if side is :left { strip < result } else { strip >= strip_count - result }
+  }
+
+  @reach.of(side) / strip_width
+}
+
+pub proof fn no_strip_is_shared(seat: Seat, strip: Strip) {
+  claim not (seat.holds(:left, strip) and seat.holds(:right, strip))
+  claim seat.strips_held(:left) + seat.strips_held(:right) <= strip_count
+}
+
+// The steps between the children.
+pub fn Seat.gap(self) -> Int { seat_width - @reach.left - @reach.right }
+
+// Moves both children at once, so that neither has the advantage of going first.
+pub fn Seat.shift(edit self, pushes: Pair<Push>) {
+  left = aim(@reach.left, pushes.left)
+  right = aim(@reach.right, pushes.right)
+  overlap = max(left + right - seat_width, 0)
+  @reach = Pair {
+    left: left - ground_given(overlap, pushes.left, pushes.right),
+    right: right - ground_given(overlap, pushes.right, pushes.left),
+  }
+}
+
+// Where a child would end up if they were alone. They stop at either end of the middle seat.
+fn aim(reach: Reach, push: Push) -> Reach { (reach + push.steps).clamp(0, seat_width) }
+
+// Half is rounded up for both children, since an odd step can't go to one without favoring a side.
+fn ground_given(overlap: Size, own: Push, sibling: Push) -> Size {
+  if own.is_anchored == sibling.is_anchored { return overlap.ceil_div(2) }
+  if own.is_anchored { 0 } else { overlap }
+}
