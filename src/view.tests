@@ -1,5 +1,10 @@
 // A Session runs the view with no terminal.
 
+const up = "\x1b[A"
+const down = "\x1b[B"
+const right = "\x1b[C"
+const left = "\x1b[D"
+
 // The game on a terminal of its own.
 type Screen { app: App, session: ui.Session }
 
@@ -12,6 +17,11 @@ fn Screen.new(size: (Int, Int) = (80, 24)) -> Screen {
 fn Screen.text(edit self) -> Text {
   edit app = @app
   @session.render((edit provider) => with ui.View = edit provider { show(edit app) }).text()
+}
+
+fn Screen.press(edit self, keys: Str) {
+  @session.send_keys(keys)
+  _ = @text()
 }
 
 fn Screen.wait(edit self, ticks: Size) {
@@ -27,4 +37,27 @@ test "the car reaches its first bend after three seconds" {
   expect screen.text().contains("straight")
   screen.wait(1)
   expect screen.text().contains("left") or screen.text().contains("right")
+}
+
+fn stances_after(keys: Str) -> Text {
+  var screen = Screen()
+  screen.press(keys)
+  children = screen.app.leg.cabin.children
+  "{children.left.stance.name} {children.right.stance.name}"
+}
+
+test "each child has keys of their own" {
+  expect stances_after(each("d{down}", "dk", "DK")) == "leaning bracing"
+  expect stances_after(each("s{right}", "sl")) == "bracing retreating"
+  expect stances_after(each("a{left}", "aj")) == "retreating leaning"
+  expect stances_after(each("d{left}w{up}", "djwi")) == "sitting sitting"
+}
+
+test "the cushion shows who holds each strip" {
+  var screen = Screen()
+  screen.press("d{left}")
+  screen.wait(15)
+  screen.press(down)
+  screen.wait(15)
+  expect screen.text().contains(" A  A{"  ·".repeat(13)}  B")
 }

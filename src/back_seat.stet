@@ -1,0 +1,109 @@
+// Draws the two children on their seat, and their gauges.
+import extra/tui { Color, Frame }
+import ./cabin { Cabin }
+import ./child { Stance, max_puff }
+import ./paint { bold, color_of, ink, name_of, put_bar, screen_columns }
+import ./seat { Seat, strip_count, strip_width }
+import ./sides { Side }
+
+const head_row = 14
+const cushion_row = 19
+const gauge_row = 20
+
+const strip_columns = 3
+const own_seat_columns = (screen_columns - strip_count * strip_columns) / 2
+const body_columns = 11
+
+const upholstery = Color.numbered(237)
+const cushion = Color.numbered(240)
+const skin = Color.numbered(223)
+
+// A pose is drawn for the left child, and flipped for the right. `tilt` moves the head toward the
+// sibling.
+data Pose { tilt: Int, eyes: Str, mouth: Str, body: [Str; 2] }
+
+table pose_of(stance: Stance) -> Pose {
+  :sitting    => Pose { tilt: 0, eyes: " o o ", mouth: "  ‿  ", body: [" ▄███████▄ ", " █ █████ █ "] }
+  :leaning    => Pose { tilt: 2, eyes: "  ¬ ¬", mouth: "   ‿ ", body: ["   ▄██████▄", " ▄██████▀▀▀"] }
+  :bracing    => Pose { tilt: 0, eyes: " > < ", mouth: " === ", body: ["▄▄▄█████▄▄▄", "█  █████  █"] }
+  :retreating => Pose { tilt: -2, eyes: "^ ^  ", mouth: " o   ", body: ["███████▄   ", " ▀██████   "] }
+  :winded     => Pose { tilt: 0, eyes: " - - ", mouth: "  O  ", body: ["  ▄▄███▄▄  ", "▄█▀█████▀█▄"] }
+}
+
+pub fn draw(edit frame: Frame, cabin: Cabin) {
+  paint.fill_rows(edit frame, head_row - 1, cushion_row - head_row + 1, upholstery)
+  draw_seams(edit frame)
+  draw_strips(edit frame, cabin.seat)
+  for side in Side.all {
+    draw_child(edit frame, side, cabin.seat.reach.of(side), pose_of(cabin.children.of(side).stance))
+    draw_gauges(edit frame, side, cabin)
+  }
+}
+
+fn draw_seams(edit frame: Frame) {
+  for row in head_row..cushion_row {
+    for column in [own_seat_columns - 1, screen_columns - own_seat_columns] {
+      frame.put(column, row, "┊", ink(paint.gray, upholstery))
+    }
+  }
+}
+
+// A held strip has its holder's initial, so that it doesn't depend on color.
+fn draw_strips(edit frame: Frame, seat: Seat) {
+  paint.fill_rows(edit frame, cushion_row, 1, cushion)
+  for strip in 0..strip_count {
+    column = own_seat_columns + strip * strip_columns
+    frame.put(column, cushion_row, " · ", ink(paint.white, :numbered(243)))
+    for side in Side.all {
+      if seat.holds(side, strip) {
+        frame.put(column, cushion_row, " {name_of(side)[..1]} ", ink(paint.black, color_of(side)))
+      }
+    }
+  }
+}
+
+// The child's elbow is at their reach.
+fn draw_child(edit frame: Frame, side: Side, reach: Size, pose: Pose) {
+  elbow = own_seat_columns + reach * strip_columns / strip_width
+  column = if side is :left { elbow - body_columns } else { screen_columns - elbow }
+  for row, line in pose.body {
+    frame.put(column, head_row + 3 + row, facing(side, line), ink(color_of(side), upholstery))
+  }
+
+  head = column + 2 + if side is :left { pose.tilt } else { -pose.tilt }
+  hair = ink(:numbered(if side is :left { 130 } else { 94 }), upholstery)
+  hairstyle = if side is :left {
+    ["▄█████▄", "█     █", "▀     ▀"]
+  } else {
+    ["▗▙█▙█▙▖", "▐     ▌", ""]
+  }
+
+  for row, line in hairstyle { frame.put(head, head_row + row, line, hair) }
+  frame.put(head + 1, head_row + 1, facing(side, pose.eyes), bold(paint.black, skin))
+  frame.put(head + 1, head_row + 2, facing(side, pose.mouth), bold(paint.black, skin))
+}
+
+fn facing(side: Side, line: Str) -> Text {
+  if side is :left { return line }
+  var flipped = ""
+  for _, char in reverse line.char_list() { flipped.push_char(mirror_image(char)) }
+  flipped
+}
+
+table mirror_image(char: Char) -> Char {
+  '<'  => '>'
+  '>'  => '<'
+  '¬'  => '⌐'
+  else => char
+}
+
+fn draw_gauges(edit frame: Frame, side: Side, cabin: Cabin) {
+  child = cabin.children.of(side)
+  column = if side is :left { 2 } else { 44 }
+  frame.put(column, gauge_row, name_of(side), bold(color_of(side)))
+  frame.put(column + 6, gauge_row, child.stance.name, ink(paint.white))
+  frame.put(column, gauge_row + 1, "puff", ink(paint.gray))
+  put_bar(edit frame, column + 6, gauge_row + 1, 10, (child.puff, max_puff), paint.green)
+  frame.put(column + 18, gauge_row + 1, "territory", ink(paint.gray))
+  frame.put(column + 28, gauge_row + 1, cabin.territory.of(side).with_commas(), ink(color_of(side)))
+}

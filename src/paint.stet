@@ -1,0 +1,52 @@
+// The colors, and small helpers for drawing.
+import extra/tui { Color, Frame, Style }
+import ./sides { Side }
+
+// The game is drawn at this size, in the middle of the terminal.
+pub const screen_columns = 80
+pub const screen_rows = 24
+
+pub const black = Color.numbered(233)
+pub const charcoal = Color.numbered(236)
+pub const gray = Color.numbered(245)
+pub const white = Color.numbered(255)
+pub const green = Color.numbered(114)
+
+pub fn name_of(child: Side) -> Str {
+  if child is :left { "Ada" } else { "Ben" }
+}
+
+pub fn color_of(child: Side) -> Color {
+  :numbered(if child is :left { 214 } else { 45 })
+}
+
+pub fn ink(color: Color, background: Color = black) -> Style { Style { color, background } }
+
+pub fn bold(color: Color, background: Color = black) -> Style {
+  Style { color, background, bold: true }
+}
+
+pub fn fill_rows(edit frame: Frame, top: Int, count: Int, color: Color) {
+  for row in top..top + count {
+    frame.put(0, row, " ".repeat(frame.columns), ink(white, color))
+  }
+}
+
+pub fn put_centered(edit frame: Frame, row: Int, text: Str, style: Style) {
+  frame.put((frame.columns - text.char_count()) / 2, row, text, style)
+}
+
+// Draws a bar of `width` cells. Any amount above nothing shows.
+pub fn put_bar(
+  edit frame: Frame,
+  column: Int,
+  row: Int,
+  width: Size,
+  share: (Size, Size),
+  color: Color,
+) {
+  (amount, whole) = share
+  filled = (amount * width).ceil_div(whole)
+  frame.put(column, row, "─".repeat(width), ink(:numbered(240)))
+  frame.put(column, row, "■".repeat(filled), ink(color))
+}
