@@ -5,6 +5,9 @@ import ./sides { Pair, Side }
 
 pub const ticks_per_second = 20
 
+// How far ahead the children can see.
+pub const sight_ticks = 4 * ticks_per_second
+
 // How many steps the car alone would move a child in one tick, if they were as loose as a bag of
 // shopping. It's positive toward the middle of the seat.
 pub type Slide = Int where -42 <= it <= 42

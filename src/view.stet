@@ -4,9 +4,10 @@ import extra/tui { Frame, Key }
 import ./app { App }
 import ./back_seat
 import ./child { Move }
-import ./paint { color_of, ink, put_centered, screen_columns, screen_rows }
-import ./road { Stretch, ticks_per_second }
+import ./paint { color_of, ink, screen_columns, screen_rows }
+import ./road { ticks_per_second }
 import ./sides { Side }
+import ./windshield
 
 const tick_time = 1s / ticks_per_second
 
@@ -48,17 +49,9 @@ fn press(edit app: App, key: Key) {
 fn picture(app: App) -> Frame {
   var frame = Frame.new((screen_columns, screen_rows))
   paint.fill_rows(edit frame, 0, screen_rows, paint.black)
-  put_centered(edit frame, 12, describe(app.leg.ahead(0)), ink(paint.white))
+  windshield.draw(edit frame, app.leg)
   back_seat.draw(edit frame, app.leg.cabin)
   frame.put(2, screen_rows - 1, "D lean  S brace  A retreat  W sit", ink(color_of(:left)))
   frame.put(44, screen_rows - 1, "← lean  ↓ brace  → retreat  ↑ sit", ink(color_of(:right)))
   frame
-}
-
-fn describe(stretch: Stretch) -> Text {
-  match stretch {
-    :straight => "straight"
-    :bend(turn, sharpness) => "{sharpness.name} {turn.name}"
-    :braking => "braking"
-  }
 }

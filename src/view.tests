@@ -31,12 +31,14 @@ fn Screen.wait(edit self, ticks: Size) {
   }
 }
 
-test "the car reaches its first bend after three seconds" {
+test "the first bend is announced, and painted on the road, before the car reaches it" {
   var screen = Screen()
-  screen.wait(59)
-  expect screen.text().contains("straight")
-  screen.wait(1)
-  expect screen.text().contains("left") or screen.text().contains("right")
+  screen.wait(30)
+  expect screen.text().contains("now   straight")
+  expect screen.text().contains("in 1.5s  gentle right ◀")
+  expect screen.text().lines()[1..12].any(line => line.contains("◀"))
+  screen.wait(30)
+  expect screen.text().contains("now   gentle right ◀")
 }
 
 fn stances_after(keys: Str) -> Text {

@@ -1,0 +1,157 @@
+// Draws the road ahead, and the dashboard that describes it. A bend is painted in the color of the
+// child whom it throws toward the middle.
+import extra/tui { Color, Frame }
+import ./leg { Leg }
+import ./paint { bold, color_of, ink, screen_columns }
+import ./road { Route, Stretch, sight_ticks, ticks_per_second }
+
+const top_row = 1
+const dashboard_row = 12
+
+// The picture has two pixels in each cell, one above the other.
+const sky_lines = 6
+const ground_lines = 16
+
+// These are numbers in the terminal's 256 colors. Those in pairs alternate, to show the car's
+// speed.
+data Scenery { sky: u8, hills: u8, ground: [u8; 2], hill_height: F64 }
+
+table scenery_of(route: Route) -> Scenery {
+  :orchard => Scenery { sky: 153, hills: 65, ground: [71, 107], hill_height: 1.0 }
+  :gorge   => Scenery { sky: 223, hills: 131, ground: [137, 101], hill_height: 1.7 }
+  :pass    => Scenery { sky: 97, hills: 60, ground: [23, 29], hill_height: 2.3 }
+}
+
+table tarmac_of(stretch: Stretch) -> u8 {
+  :straight        => 240
+  :bend(:left, _)  => 130
+  :bend(:right, _) => 25
+  :braking         => 124
+}
+
+// The arrows point the way that the children are thrown.
+table arrows_of(stretch: Stretch) -> Str {
+  :straight               => ""
+  :bend(:left, :gentle)   => "▶"
+  :bend(:left, :sharp)    => "▶ ▶"
+  :bend(:left, :hairpin)  => "▶ ▶ ▶"
+  :bend(:right, :gentle)  => "◀"
+  :bend(:right, :sharp)   => "◀ ◀"
+  :bend(:right, :hairpin) => "◀ ◀ ◀"
+  :braking                => "▶ ◀"
+}
+
+// Where the road crosses one line of pixels, in columns.
+data Crossing { stretch: Stretch, center: F64, half_width: F64, is_light: Bool }
+
+pub fn draw(edit frame: Frame, leg: Leg) {
+  scenery = scenery_of(leg.route)
+  heading = leg.road.stretches[..leg.tick].sum(stretch => turn_of(stretch))
+  for row in 0..sky_lines / 2 {
+    for column in 0..screen_columns {
+      upper = sky_pixel(scenery, heading, column, 2 * row)
+      lower = sky_pixel(scenery, heading, column, 2 * row + 1)
+      put_pixels(edit frame, column, top_row + row, upper, lower)
+    }
+  }
+
+  for row in 0..ground_lines / 2 {
+    far = crossing(leg, 2 * row)
+    near = crossing(leg, 2 * row + 1)
+    screen_row = top_row + sky_lines / 2 + row
+    for column in 0..screen_columns {
+      upper = ground_pixel(scenery, far, column)
+      put_pixels(edit frame, column, screen_row, upper, ground_pixel(scenery, near, column))
+    }
+
+    if far.stretch == near.stretch { draw_arrows(edit frame, screen_row, near) }
+  }
+
+  draw_dashboard(edit frame, leg)
+}
+
+// A cell of one color is left blank, so that a terminal without colors shows outlines.
+fn put_pixels(edit frame: Frame, column: Int, row: Int, upper: u8, lower: u8) {
+  frame.put(
+    column,
+    row,
+    if upper == lower { " " } else { "▀" },
+    ink(:numbered(upper), :numbered(lower)),
+  )
+}
+
+// How fast the car turns to the right.
+fn turn_of(stretch: Stretch) -> Int {
+  if stretch is :bend(_, _) { stretch.slide(:right) } else { 0 }
+}
+
+fn sky_pixel(scenery: Scenery, heading: Int, column: Int, line: Int) -> u8 {
+  bearing = F64(column) + F64(heading) / 40.0
+  height = scenery.hill_height * (1.5 + (bearing / 7.0).sin() * 0.7 + (bearing / 2.9).sin() * 0.4)
+  if F64(sky_lines - line) <= height { scenery.hills } else { scenery.sky }
+}
+
+// Line 0 is at the horizon, and the last line is under the car.
+fn crossing(leg: Leg, line: Int) -> Crossing {
+  depth = F64(ground_lines - 1 - line) / F64(ground_lines - 1)
+  ticks = (F64(sight_ticks) * depth * (0.4 + 0.6 * depth)).to_int_clamped(0, sight_ticks)
+  var heading = 0, drift = 0
+  for tick in 0..ticks {
+    heading += turn_of(leg.ahead(tick))
+    drift += heading
+  }
+
+  Crossing {
+    stretch: leg.ahead(ticks),
+    center: F64(screen_columns) / 2.0 + F64(drift) / (200.0 + 38.0 * F64(ticks)),
+    half_width: 26.0 - 23.0 * depth,
+    is_light: (leg.tick + ticks) / 8 % 2 == 0,
+  }
+}
+
+fn ground_pixel(scenery: Scenery, road: Crossing, column: Int) -> u8 {
+  across = (F64(column) + 0.5 - road.center).abs() / road.half_width
+  if across > 1.0 {
+    return scenery.ground[if road.is_light { 1 } else { 0 }]
+  }
+
+  if across > 0.92 { return 252 }
+  if across < 0.04 and road.is_light and road.stretch is :straight { return 252 }
+  tarmac_of(road.stretch)
+}
+
+fn draw_arrows(edit frame: Frame, row: Int, road: Crossing) {
+  arrows = arrows_of(road.stretch)
+  column = road.center.to_int_clamped(-screen_columns, 2 * screen_columns) - arrows.char_count() / 2
+  frame.put(column, row, arrows, bold(paint.white, :numbered(tarmac_of(road.stretch))))
+}
+
+fn draw_dashboard(edit frame: Frame, leg: Leg) {
+  now = leg.ahead(0)
+  frame.put(2, dashboard_row, "now", ink(paint.gray))
+  frame.put(8, dashboard_row, "{describe(now)} {arrows_of(now)}", bold(text_color(now)))
+  for ticks in 1..=sight_ticks {
+    next = leg.ahead(ticks)
+    if next == now { continue }
+    seconds = (F64(ticks) / F64(ticks_per_second)).to_fixed(1)
+    frame.put(44, dashboard_row, "in {seconds}s", ink(paint.gray))
+    frame.put(53, dashboard_row, "{describe(next)} {arrows_of(next)}", ink(text_color(next)))
+    return
+  }
+}
+
+fn describe(stretch: Stretch) -> Text {
+  match stretch {
+    :straight => "straight"
+    :bend(turn, sharpness) => "{sharpness.name} {turn.name}"
+    :braking => "braking"
+  }
+}
+
+fn text_color(stretch: Stretch) -> Color {
+  match stretch {
+    :straight => paint.white
+    :bend(turn, _) => color_of(turn)
+    :braking => paint.red
+  }
+}
