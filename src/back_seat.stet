@@ -2,7 +2,8 @@
 import extra/tui { Color, Frame }
 import ./cabin { Cabin }
 import ./child { Stance, max_puff }
-import ./paint { bold, color_of, ink, name_of, put_bar, screen_columns }
+import ./paint { bold, color_of, ink, name_of, put_bar, screen_columns, skin }
+import ./parent { patience }
 import ./seat { Seat, strip_count, strip_width }
 import ./sides { Side }
 
@@ -16,7 +17,6 @@ const body_columns = 11
 
 const upholstery = Color.numbered(237)
 const cushion = Color.numbered(240)
-const skin = Color.numbered(223)
 
 // A pose is drawn for the left child, and flipped for the right. `tilt` moves the head toward the
 // sibling.
@@ -28,6 +28,7 @@ table pose_of(stance: Stance) -> Pose {
   :bracing    => Pose { tilt: 0, eyes: " > < ", mouth: " === ", body: ["▄▄▄█████▄▄▄", "█  █████  █"] }
   :retreating => Pose { tilt: -2, eyes: "^ ^  ", mouth: " o   ", body: ["███████▄   ", " ▀██████   "] }
   :winded     => Pose { tilt: 0, eyes: " - - ", mouth: "  O  ", body: ["  ▄▄███▄▄  ", "▄█▀█████▀█▄"] }
+  :scolded    => Pose { tilt: -1, eyes: " ; ; ", mouth: "  ~  ", body: ["  ▄█████▄  ", "  ▀█████▀  "] }
 }
 
 pub fn draw(edit frame: Frame, cabin: Cabin) {
@@ -106,4 +107,10 @@ fn draw_gauges(edit frame: Frame, side: Side, cabin: Cabin) {
   put_bar(edit frame, column + 6, gauge_row + 1, 10, (child.puff, max_puff), paint.green)
   frame.put(column + 18, gauge_row + 1, "territory", ink(paint.gray))
   frame.put(column + 28, gauge_row + 1, cabin.territory.of(side).with_commas(), ink(color_of(side)))
+
+  frame.put(column, gauge_row + 2, "blame", ink(paint.gray))
+  toward_scolding = (cabin.blame.of(side) % patience, patience)
+  put_bar(edit frame, column + 6, gauge_row + 2, 10, toward_scolding, paint.red)
+  frame.put(column + 18, gauge_row + 2, "scoldings", ink(paint.gray))
+  frame.put(column + 28, gauge_row + 2, "{cabin.scoldings(side)}", ink(paint.red))
 }

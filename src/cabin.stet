@@ -1,5 +1,6 @@
 // Everything that happens in the back of the car in one tick.
 import ./child { Child, Move }
+import ./parent { Gaze, patience }
 import ./road { Stretch }
 import ./seat { Push, Seat }
 import ./sides { Pair, Side }
@@ -9,6 +10,8 @@ pub data Cabin {
   children: Pair<Child>,
   // The strips that each child has held, added up over the ticks of this leg.
   territory: Pair<Size>,
+  // The steps that the parent has seen and the car didn't explain, in this leg.
+  blame: Pair<Size>,
 }
 
 pub fn Cabin.new() -> Cabin {
@@ -16,23 +19,42 @@ pub fn Cabin.new() -> Cabin {
     seat: Seat(),
     children: Pair { left: Child(), right: Child() },
     territory: Pair { left: 0, right: 0 },
+    blame: Pair { left: 0, right: 0 },
   }
 }
+
+pub fn Cabin.scoldings(self, side: Side) -> Size { @blame.of(side) / patience }
 
 pub fn Cabin.choose(edit self, side: Side, move: Move) { @children.of(side).choose(move) }
 
 // The cabin one tick later. Each child's part is worked out from this tick's cabin, so neither goes
 // first.
-pub fn Cabin.after(self, stretch: Stretch) -> Cabin {
+pub fn Cabin.after(self, stretch: Stretch, gaze: Gaze) -> Cabin {
   // Territory grows by exactly the strips that a child holds as the tick ends.
   claim every side: Side {
     result.territory.of(side) == @territory.of(side) + result.seat.strips_held(side)
   }
 
+  // Nobody is blamed unless the parent is looking.
+  claim if gaze is not :mirror { result.blame == @blame }
+
+  // A child who's seen moving toward their sibling is blamed for the steps beyond the car's own.
+  claim every side: Side {
+    moved = result.seat.reach.of(side) - @seat.reach.of(side)
+    is_noticed = gaze is :mirror and moved > 0 and moved > stretch.slide(side)
+    result.blame.of(side) - @blame.of(side)
+      == if is_noticed { moved - stretch.slide(side) } else { 0 }
+  }
+
+  // Neither the road nor a sibling can get a child into trouble who isn't leaning.
+  claim every side: Side {
+    if @children.of(side).stance is not :leaning { result.blame.of(side) == @blame.of(side) }
+  }
+
   var next = copy self
   next.seat.shift(Pair { left: @push(:left, stretch), right: @push(:right, stretch) })
-  next.finish_tick(:left)
-  next.finish_tick(:right)
+  next.finish_tick(:left, self, stretch, gaze)
+  next.finish_tick(:right, self, stretch, gaze)
   next
 }
 
@@ -41,7 +63,11 @@ fn Cabin.push(self, side: Side, stretch: Stretch) -> Push {
   Push { steps: child.urge(stretch.slide(side)), is_anchored: child.stance is :bracing }
 }
 
-fn Cabin.finish_tick(edit self, side: Side) {
+fn Cabin.finish_tick(edit self, side: Side, before: Cabin, stretch: Stretch, gaze: Gaze) {
   @children.of(side).end_tick()
   @territory.of(side) += @seat.strips_held(side)
+
+  moved = @seat.reach.of(side) - before.seat.reach.of(side)
+  @blame.of(side) += parent.blame(moved, stretch.slide(side), gaze)
+  if @scoldings(side) > before.scoldings(side) { @children.of(side).scold() }
 }

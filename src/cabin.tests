@@ -1,7 +1,7 @@
 const left_bend = Stretch.bend(:left, :sharp)
 
-fn Cabin.ride(edit self, stretch: Stretch, ticks: Size) {
-  for _ in 0..ticks { self = @after(stretch) }
+fn Cabin.ride(edit self, stretch: Stretch, ticks: Size, gaze: Gaze = :road) {
+  for _ in 0..ticks { self = @after(stretch, gaze) }
 }
 
 // Both children are sitting, and they touch in the center of the seat.
@@ -33,4 +33,39 @@ test "children who sit on a straight settle back toward their own seats" {
   var cabin = crowded()
   cabin.ride(:straight, 50)
   expect cabin.seat.reach == Pair { left: 1050, right: 1050 }
+}
+
+fn blame_for_leaning(stretch: Stretch) -> Size {
+  var cabin = Cabin()
+  cabin.choose(:left, :lean)
+  cabin.ride(stretch, 8, :mirror)
+  cabin.blame.left
+}
+
+test "a sharp bend or braking excuses a whole lean, a gentle bend half, and a straight none" {
+  expect blame_for_leaning(each(left_bend, Stretch.bend(:left, :hairpin), Stretch.braking)) == 0
+  expect blame_for_leaning(:bend(:left, :gentle)) == 40
+  expect blame_for_leaning(:straight) == 80
+}
+
+test "half a second of shoving in plain sight earns one scolding, and is sent back" {
+  var cabin = Cabin()
+  cabin.choose(:left, :lean)
+  cabin.ride(:straight, 9, :mirror)
+  expect cabin.scoldings(:left) == 0
+  cabin.ride(:straight, 1, :mirror)
+  expect cabin.scoldings(:left) == 1 and cabin.children.left.stance is :scolded
+
+  cabin.choose(:left, :lean)
+  cabin.ride(:straight, 30, :mirror)
+  expect cabin.blame == Pair { left: 100, right: 0 } and cabin.seat.reach.left == 0
+  expect cabin.children.left.stance is :sitting
+}
+
+test "a shove that moves nothing isn't noticed" {
+  var cabin = crowded()
+  cabin.choose(:left, :lean)
+  cabin.choose(:right, each(Move.lean, Move.brace))
+  cabin.ride(:straight, 30, :mirror)
+  expect cabin.blame == Pair { left: 0, right: 0 }
 }

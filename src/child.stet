@@ -19,6 +19,7 @@ pub table Stance | twelfths: u8 | effort: i8 | puff: i8 | ticks: Size {
   bracing        | 0            | 0          | -3       | 0
   retreating     | 8            | -60        | 0        | 8
   winded         | 6            | -3         | 2        | 30
+  scolded        | 3            | -15        | 2        | 30
 }
 
 table Move.stance(self) -> Stance {
@@ -40,6 +41,9 @@ pub fn Child.new() -> Child { Child {} }
 pub fn Child.choose(edit self, move: Move) {
   if @ticks_left == 0 { @begin(move.stance()) }
 }
+
+// A scolded child is sent back toward their own seat, whatever they were doing.
+pub fn Child.scold(edit self) { @begin(:scolded) }
 
 fn Child.begin(edit self, stance: Stance) {
   @stance = stance

@@ -11,6 +11,8 @@ pub const charcoal = Color.numbered(236)
 pub const gray = Color.numbered(245)
 pub const white = Color.numbered(255)
 pub const red = Color.numbered(203)
+pub const yellow = Color.numbered(226)
+pub const skin = Color.numbered(223)
 pub const green = Color.numbered(114)
 
 pub fn name_of(child: Side) -> Str {

@@ -4,6 +4,7 @@ import extra/tui { Frame, Key }
 import ./app { App }
 import ./back_seat
 import ./child { Move }
+import ./mirror
 import ./paint { color_of, ink, screen_columns, screen_rows }
 import ./road { ticks_per_second }
 import ./sides { Side }
@@ -51,6 +52,7 @@ fn picture(app: App) -> Frame {
   paint.fill_rows(edit frame, 0, screen_rows, paint.black)
   windshield.draw(edit frame, app.leg)
   back_seat.draw(edit frame, app.leg.cabin)
+  mirror.draw(edit frame, app.leg.gaze(), app.leg.cabin)
   frame.put(2, screen_rows - 1, "D lean  S brace  A retreat  W sit", ink(color_of(:left)))
   frame.put(44, screen_rows - 1, "← lean  ↓ brace  → retreat  ↑ sit", ink(color_of(:right)))
   frame

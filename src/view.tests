@@ -63,3 +63,18 @@ test "the cushion shows who holds each strip" {
   screen.wait(15)
   expect screen.text().contains(" A  A{"  ·".repeat(13)}  B")
 }
+
+test "the mirror warns, then watches, and the parent names the child who shoved" {
+  var screen = Screen()
+  expect screen.text().contains("eyes on the road")
+  while screen.app.leg.gaze() is :road { screen.wait(1) }
+  expect screen.text().contains("hmm...?")
+  while screen.app.leg.gaze() is not :mirror or screen.app.leg.ahead(0) is not :straight {
+    screen.wait(1)
+  }
+
+  screen.press("d")
+  screen.wait(10)
+  expect screen.text().contains("WATCHING")
+  expect screen.text().contains("Ada, I saw that.")
+}
