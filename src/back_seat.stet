@@ -27,6 +27,7 @@ table pose_of(stance: Stance) -> Pose {
   :leaning    => Pose { tilt: 2, eyes: "  ¬ ¬", mouth: "   ‿ ", body: ["   ▄██████▄", " ▄██████▀▀▀"] }
   :bracing    => Pose { tilt: 0, eyes: " > < ", mouth: " === ", body: ["▄▄▄█████▄▄▄", "█  █████  █"] }
   :retreating => Pose { tilt: -2, eyes: "^ ^  ", mouth: " o   ", body: ["███████▄   ", " ▀██████   "] }
+  :toppling   => Pose { tilt: 4, eyes: " O O ", mouth: "  O  ", body: ["     ▄▄████", "▀▄▄█████▀▀█"] }
   :winded     => Pose { tilt: 0, eyes: " - - ", mouth: "  O  ", body: ["  ▄▄███▄▄  ", "▄█▀█████▀█▄"] }
   :scolded    => Pose { tilt: -1, eyes: " ; ; ", mouth: "  ~  ", body: ["  ▄█████▄  ", "  ▀█████▀  "] }
 }
@@ -102,7 +103,12 @@ fn draw_gauges(edit frame: Frame, side: Side, cabin: Cabin) {
   child = cabin.children.of(side)
   column = if side is :left { 2 } else { 44 }
   frame.put(column, gauge_row, name_of(side), bold(color_of(side)))
-  frame.put(column + 6, gauge_row, child.stance.name, ink(paint.white))
+  if child.is_off_balance() {
+    frame.put(column + 6, gauge_row, "OFF BALANCE", bold(paint.black, paint.yellow))
+  } else {
+    frame.put(column + 6, gauge_row, child.stance.name, ink(paint.white))
+  }
+
   frame.put(column, gauge_row + 1, "puff", ink(paint.gray))
   put_bar(edit frame, column + 6, gauge_row + 1, 10, (child.puff, max_puff), paint.green)
   frame.put(column + 18, gauge_row + 1, "territory", ink(paint.gray))

@@ -46,9 +46,18 @@ pub fn Cabin.after(self, stretch: Stretch, gaze: Gaze) -> Cabin {
       == if is_noticed { moved - stretch.slide(side) } else { 0 }
   }
 
-  // Neither the road nor a sibling can get a child into trouble who isn't leaning.
+  // Neither the road nor a sibling can get a child into trouble who isn't leaning, or
+  // toppling after a lean. And nobody topples who wasn't leaning.
   claim every side: Side {
-    if @children.of(side).stance is not :leaning { result.blame.of(side) == @blame.of(side) }
+    if @children.of(side).stance is not :leaning | :toppling {
+      result.blame.of(side) == @blame.of(side)
+    }
+  }
+
+  claim every side: Side {
+    if result.children.of(side).stance is :leaning | :toppling {
+      @children.of(side).stance is :leaning | :toppling
+    }
   }
 
   var next = copy self
@@ -64,7 +73,10 @@ fn Cabin.push(self, side: Side, stretch: Stretch) -> Push {
 }
 
 fn Cabin.finish_tick(edit self, side: Side, before: Cabin, stretch: Stretch, gaze: Gaze) {
-  @children.of(side).end_tick()
+  sibling = before.children.of(side.other())
+  edit child = @children.of(side)
+  child.end_tick(is_against_brace: sibling.stance is :bracing and @seat.gap() == 0)
+  if before.children.of(side).is_off_balance() and sibling.stance is :retreating { child.topple() }
   @territory.of(side) += @seat.strips_held(side)
 
   moved = @seat.reach.of(side) - before.seat.reach.of(side)

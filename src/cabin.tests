@@ -1,3 +1,5 @@
+import ./road { Sharpness }
+
 const left_bend = Stretch.bend(:left, :sharp)
 
 fn Cabin.ride(edit self, stretch: Stretch, ticks: Size, gaze: Gaze = :road) {
@@ -68,4 +70,43 @@ test "a shove that moves nothing isn't noticed" {
   cabin.choose(:right, each(Move.lean, Move.brace))
   cabin.ride(:straight, 30, :mirror)
   expect cabin.blame == Pair { left: 0, right: 0 }
+}
+
+// The left child has leaned on the right one's brace for so many ticks of a sharp bend.
+fn straining(ticks: Size) -> Cabin {
+  var cabin = crowded()
+  cabin.choose(:left, :lean)
+  cabin.choose(:right, :brace)
+  cabin.ride(left_bend, ticks, :mirror)
+  cabin
+}
+
+test "a retreat from a brace topples the leaner further than even a hairpin explains" {
+  var cabin = straining(6)
+  cabin.choose(:right, :retreat)
+  cabin.ride(:bend(:left, each(Sharpness.all)), 9, :mirror)
+  expect cabin.scoldings(:left) == 1 and cabin.blame.right == 0
+}
+
+test "a topple that nobody sees wins ground, and costs puff" {
+  var cabin = straining(6)
+  cabin.choose(:right, :retreat)
+  cabin.ride(left_bend, 9)
+  expect cabin.blame.left == 0 and cabin.seat.reach.left == 1750
+  expect cabin.children.left.puff == 90
+}
+
+test "a retreat topples nobody if it comes too soon" {
+  var cabin = straining(5)
+  cabin.choose(:right, :retreat)
+  cabin.ride(left_bend, 9, :mirror)
+  expect cabin.children.left.stance is :leaning and cabin.blame.left == 0
+}
+
+test "a child who stops leaning in time keeps their balance" {
+  var cabin = straining(20)
+  cabin.choose(:right, :retreat)
+  cabin.choose(:left, each(Move.sit, Move.brace, Move.retreat))
+  cabin.ride(left_bend, 9, :mirror)
+  expect cabin.blame.left == 0
 }

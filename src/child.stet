@@ -7,6 +7,9 @@ pub const max_puff = 200
 // The energy that leaning and bracing use up.
 pub type Puff = Int where 0 <= it <= max_puff
 
+// After this many ticks of leaning on a brace, a child has their whole weight on it.
+const ticks_to_commit = 6
+
 // What a player can ask for.
 pub type Move = sit | lean | brace | retreat
 
@@ -18,6 +21,7 @@ pub table Stance | twelfths: u8 | effort: i8 | puff: i8 | ticks: Size {
   leaning        | 8            | 10         | -2       | 0
   bracing        | 0            | 0          | -3       | 0
   retreating     | 8            | -60        | 0        | 8
+  toppling       | 8            | 45         | -12      | 8
   winded         | 6            | -3         | 2        | 30
   scolded        | 3            | -15        | 2        | 30
 }
@@ -33,6 +37,8 @@ pub type Child {
   pub readonly stance: Stance = :sitting,
   pub readonly puff: Puff = max_puff,
   ticks_left: Size = 0,
+  // How many ticks in a row they've leaned on a sibling who's braced.
+  strain: Size = 0,
 }
 
 pub fn Child.new() -> Child { Child {} }
@@ -45,6 +51,11 @@ pub fn Child.choose(edit self, move: Move) {
 // A scolded child is sent back toward their own seat, whatever they were doing.
 pub fn Child.scold(edit self) { @begin(:scolded) }
 
+// Whether they'd fall if their sibling got out of the way.
+pub fn Child.is_off_balance(self) -> Bool { @stance is :leaning and @strain >= ticks_to_commit }
+
+pub fn Child.topple(edit self) { @begin(:toppling) }
+
 fn Child.begin(edit self, stance: Stance) {
   @stance = stance
   @ticks_left = stance.ticks
@@ -55,7 +66,8 @@ pub fn Child.urge(self, slide: Slide) -> Int {
   slide * Int(@stance.twelfths) / 12 + Int(@stance.effort)
 }
 
-pub fn Child.end_tick(edit self) {
+pub fn Child.end_tick(edit self, is_against_brace: Bool) {
+  @strain = if @stance is :leaning and is_against_brace { @strain + 1 } else { 0 }
   @puff = (@puff + Int(@stance.puff)).clamp(0, max_puff)
   if @ticks_left > 0 {
     @ticks_left -= 1

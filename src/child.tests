@@ -6,7 +6,7 @@ fn child_after(move: Move, ticks: Size) -> Child {
 }
 
 fn Child.wait(edit self, ticks: Size) {
-  for _ in 0..ticks { @end_tick() }
+  for _ in 0..ticks { @end_tick(is_against_brace: false) }
 }
 
 test "a lean goes furthest with a bend, and loses ground against one" {
