@@ -32,6 +32,10 @@ pub fn Leg.choose(edit self, side: Side, move: Move) { @cabin.choose(side, move)
 pub fn Leg.advance(edit self) {
   require not @is_over()
 
+  // The tick is played on the road that both children were shown.
+  claim @cabin == (old @cabin).after((old self).ahead(0), (old self).gaze())
+  claim @tick == old @tick + 1 and @road == old @road
+
   // Blame follows the same gaze that the mirror shows.
   claim if (old self).gaze() is not :mirror { @cabin.blame == old @cabin.blame }
 

@@ -26,6 +26,13 @@ pub type Stretch = straight | bend(Side, Sharpness) | braking
 // A bend throws both children to its outside, so the one on its inside goes toward the middle.
 // Braking pitches both toward the gap between the front seats.
 pub fn Stretch.slide(self, child: Side) -> Slide {
+  // A straight is no excuse for anyone, and a bend is one only for the child on its inside.
+  claim match self {
+    :straight => result == 0
+    :bend(turn, _) => (result > 0) == (turn == child) and result != 0
+    :braking => result > 0
+  }
+
   match self {
     :straight => 0
     :bend(turn, sharpness) => if turn == child { sharpness.slide } else { -sharpness.slide }
