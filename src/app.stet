@@ -1,18 +1,72 @@
-// The state of the game. This module knows nothing about the terminal.
-import random
+// Which screen the game is on, and who's playing. This module knows nothing about the terminal.
+import random { Rng }
 import ./child { Move }
-import ./leg { Leg }
+import ./rival { Level, Rival }
 import ./sides { Side }
+import ./trip { Trip }
 
-pub type App { pub readonly leg: Leg }
+// A player's child is on the left, and this is who's on the right.
+pub type Opponent = friend | computer(Level)
 
-pub fn App.new(seed: Int) -> App {
-  var rng = random.new(seed)
-  App { leg: Leg(:orchard, edit rng) }
+pub type Game {
+  pub readonly trip: Trip,
+  pub readonly rival: Rival?,
+  pub readonly is_paused: Bool = false,
 }
 
-pub fn App.choose(edit self, side: Side, move: Move) { @leg.choose(side, move) }
+// There's no game while the title is showing.
+pub type App { pub readonly game: Game? = none, rng: Rng }
+
+pub type Phase = title | driving | paused | resting | arrived
+
+pub fn App.new(seed: Int) -> App { App { rng: random.new(seed) } }
+
+pub fn App.phase(self) -> Phase {
+  game = @game else return :title
+  if game.is_paused { return :paused }
+  if game.trip.is_over() { return :arrived }
+  if game.trip.stop is none { :driving } else { :resting }
+}
+
+// Both seeds are drawn for any opponent, so that the choice doesn't change the roads.
+pub fn App.start(edit self, opponent: Opponent) {
+  trip = Trip(@rng.next())
+  rival_seed = @rng.next()
+  rival: Rival? = if opponent is :computer(level) { Rival(level, :right, rival_seed) } else { none }
+  @game = Game { trip, rival }
+}
+
+pub fn App.leave_game(edit self) { @game = none }
+
+pub fn App.pause(edit self) {
+  if edit @game is some(game) { game.is_paused = true }
+}
+
+// Goes on from a pause or a rest stop, or starts a rematch.
+pub fn App.go_on(edit self) {
+  phase = @phase()
+  edit game = @game else return
+  match phase {
+    :paused => game.is_paused = false
+    :resting => game.trip.drive_on()
+    :arrived => @start(if game.rival is some(rival) { :computer(rival.level) } else { :friend })
+    :title | :driving => {}
+  }
+}
+
+// A player can't move the computer's child.
+pub fn App.choose(edit self, side: Side, move: Move) {
+  if @phase() is :driving and edit @game is some(game) and game.rival?.side != side {
+    game.trip.choose(side, move)
+  }
+}
 
 pub fn App.advance(edit self) {
-  if not @leg.is_over() { @leg.advance() }
+  if @phase() is not :driving { return }
+  edit game = @game else return
+  if edit game.rival is some(rival) and rival.play(game.trip.leg) is some(move) {
+    game.trip.choose(rival.side, move)
+  }
+
+  game.trip.advance()
 }

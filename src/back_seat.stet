@@ -2,7 +2,7 @@
 import extra/tui { Color, Frame }
 import ./cabin { Cabin }
 import ./child { Stance, max_puff }
-import ./paint { bold, color_of, ink, name_of, put_bar, screen_columns, skin }
+import ./paint { bold, color_of, ink, name_of, put_bar, screen_columns, skin, upholstery }
 import ./parent { patience }
 import ./seat { Seat, strip_count, strip_width }
 import ./sides { Side }
@@ -15,7 +15,6 @@ const strip_columns = 3
 const own_seat_columns = (screen_columns - strip_count * strip_columns) / 2
 const body_columns = 11
 
-const upholstery = Color.numbered(237)
 const cushion = Color.numbered(240)
 
 // A pose is drawn for the left child, and flipped for the right. `tilt` moves the head toward the
@@ -38,7 +37,6 @@ pub fn draw(edit frame: Frame, cabin: Cabin) {
   draw_strips(edit frame, cabin.seat)
   for side in Side.all {
     draw_child(edit frame, side, cabin.seat.reach.of(side), pose_of(cabin.children.of(side).stance))
-    draw_gauges(edit frame, side, cabin)
   }
 }
 
@@ -99,7 +97,7 @@ table mirror_image(char: Char) -> Char {
   else => char
 }
 
-fn draw_gauges(edit frame: Frame, side: Side, cabin: Cabin) {
+pub fn draw_gauges(edit frame: Frame, side: Side, cabin: Cabin, treats: Size) {
   child = cabin.children.of(side)
   column = if side is :left { 2 } else { 44 }
   frame.put(column, gauge_row, name_of(side), bold(color_of(side)))
@@ -109,6 +107,8 @@ fn draw_gauges(edit frame: Frame, side: Side, cabin: Cabin) {
     frame.put(column + 6, gauge_row, child.stance.name, ink(paint.white))
   }
 
+  frame.put(column + 18, gauge_row, "treats", ink(paint.gray))
+  frame.put(column + 28, gauge_row, "{treats}", ink(paint.yellow))
   frame.put(column, gauge_row + 1, "puff", ink(paint.gray))
   put_bar(edit frame, column + 6, gauge_row + 1, 10, (child.puff, max_puff), paint.green)
   frame.put(column + 18, gauge_row + 1, "territory", ink(paint.gray))

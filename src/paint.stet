@@ -7,7 +7,7 @@ pub const screen_columns = 80
 pub const screen_rows = 24
 
 pub const black = Color.numbered(233)
-pub const charcoal = Color.numbered(236)
+pub const upholstery = Color.numbered(237)
 pub const gray = Color.numbered(245)
 pub const white = Color.numbered(255)
 pub const red = Color.numbered(203)

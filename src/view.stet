@@ -1,13 +1,17 @@
 // What the screen shows, and what each key does.
 import extra/term_ui as ui
 import extra/tui { Frame, Key }
-import ./app { App }
+import ./app { App, Game, Opponent }
 import ./back_seat
+import ./cabin { Cabin }
+import ./cards
 import ./child { Move }
 import ./mirror
 import ./paint { color_of, ink, screen_columns, screen_rows }
-import ./road { ticks_per_second }
+import ./rival { Rival }
+import ./road { Route, ticks_per_second }
 import ./sides { Side }
+import ./trip { Trip }
 import ./windshield
 
 const tick_time = 1s / ticks_per_second
@@ -42,18 +46,75 @@ fn without_caps_lock(key: Key) -> Key {
   if key is :char(char) { :char(char.lower_ascii()) } else { key }
 }
 
+table opponent_for(key: Key) -> Opponent? {
+  :char('1') => :computer(:dozy)
+  :char('2') => :computer(:sly)
+  :char('3') => :computer(:ruthless)
+  :char('4') => :friend
+  else       => none
+}
+
+// Q is beside the left child's keys, so during a trip it only pauses, and a second press quits.
 fn press(edit app: App, key: Key) {
-  if key is :char('q') { ui.quit() }
-  if move_for(key) is some((side, move)) { app.choose(side, move) }
+  match (app.phase(), key) {
+    (:title | :paused | :arrived, :char('q')) => ui.quit()
+    (:title, _) => if opponent_for(key) is some(opponent) { app.start(opponent) }
+    (:driving | :resting, :char('p' | 'q') | :escape) => app.pause()
+    (:driving, _) => if move_for(key) is some((side, move)) { app.choose(side, move) }
+    (:paused, :char('p') | :escape) | (_, :enter) => app.go_on()
+    (:paused | :arrived, :char('m')) => app.leave_game()
+    else => {}
+  }
 }
 
 fn picture(app: App) -> Frame {
   var frame = Frame.new((screen_columns, screen_rows))
   paint.fill_rows(edit frame, 0, screen_rows, paint.black)
-  windshield.draw(edit frame, app.leg)
-  back_seat.draw(edit frame, app.leg.cabin)
-  mirror.draw(edit frame, app.leg.gaze(), app.leg.cabin)
-  frame.put(2, screen_rows - 1, "D lean  S brace  A retreat  W sit", ink(color_of(:left)))
-  frame.put(44, screen_rows - 1, "← lean  ↓ brace  → retreat  ↑ sit", ink(color_of(:right)))
+  if app.game is some(game) {
+    draw_game(edit frame, game)
+  } else {
+    back_seat.draw(edit frame, Cabin())
+    cards.draw_title(edit frame)
+  }
+
+  draw_keys(edit frame, app.game?.rival)
   frame
+}
+
+fn draw_game(edit frame: Frame, game: Game) {
+  leg = game.trip.leg
+  draw_header(edit frame, game.trip)
+  back_seat.draw(edit frame, leg.cabin)
+  for side in Side.all {
+    back_seat.draw_gauges(edit frame, side, leg.cabin, game.trip.treats.of(side))
+  }
+
+  if game.is_paused {
+    cards.draw_pause(edit frame)
+  } else if game.trip.stop is some(accounts) {
+    cards.draw_rest_stop(edit frame, game.trip, accounts)
+  } else {
+    windshield.draw(edit frame, leg)
+    mirror.draw(edit frame, leg.gaze(), leg.cabin)
+  }
+}
+
+fn draw_header(edit frame: Frame, trip: Trip) {
+  leg = trip.leg
+  frame.put(2, 0, "{Int(leg.route) + 1}/{Route.all.size} {leg.route.title}", ink(paint.white))
+  paint.put_bar(edit frame, 22, 0, 36, (leg.tick, leg.road.length()), paint.gray)
+  frame.put(59, 0, "stop", ink(paint.gray))
+  frame.put(71, 0, "P pause", ink(paint.gray))
+}
+
+fn draw_keys(edit frame: Frame, computer: Rival?) {
+  row = screen_rows - 1
+  frame.put(2, row, "D lean  S brace  A retreat  W sit", ink(color_of(:left)))
+  right = if computer is some(rival) {
+    "the {rival.level.name} computer"
+  } else {
+    "← lean  ↓ brace  → retreat  ↑ sit"
+  }
+
+  frame.put(44, row, right, ink(color_of(:right)))
 }

@@ -8,10 +8,18 @@ const left = "\x1b[D"
 // The game on a terminal of its own.
 type Screen { app: App, session: ui.Session }
 
-fn Screen.new(size: (Int, Int) = (80, 24)) -> Screen {
+// By default, it starts a game between friends.
+fn Screen.new(keys: Str = "4", size: (Int, Int) = (80, 24)) -> Screen {
   var screen = Screen { app: App(1), session: ui.Session.new(size) }
-  _ = screen.text()
+  screen.press(keys)
   screen
+}
+
+fn Screen.trip(self) -> Trip { @app.game?.trip else panic("there's no game") }
+
+// This skips the drawing, to save time.
+fn Screen.drive_to_stop(edit self) {
+  while @app.phase() is :driving { @app.advance() }
 }
 
 fn Screen.text(edit self) -> Text {
@@ -35,16 +43,16 @@ test "the first bend is announced, and painted on the road, before the car reach
   var screen = Screen()
   screen.wait(30)
   expect screen.text().contains("now   straight")
-  expect screen.text().contains("in 1.5s  gentle right ◀")
-  expect screen.text().lines()[1..12].any(line => line.contains("◀"))
+  expect screen.text().contains("in 1.5s  sharp left ▶ ▶")
+  expect screen.text().lines()[1..12].any(line => line.contains("▶ ▶"))
   screen.wait(30)
-  expect screen.text().contains("now   gentle right ◀")
+  expect screen.text().contains("now   sharp left ▶ ▶")
 }
 
 fn stances_after(keys: Str) -> Text {
   var screen = Screen()
   screen.press(keys)
-  children = screen.app.leg.cabin.children
+  children = screen.trip().leg.cabin.children
   "{children.left.stance.name} {children.right.stance.name}"
 }
 
@@ -67,9 +75,9 @@ test "the cushion shows who holds each strip" {
 test "the mirror warns, then watches, and the parent names the child who shoved" {
   var screen = Screen()
   expect screen.text().contains("eyes on the road")
-  while screen.app.leg.gaze() is :road { screen.wait(1) }
+  while screen.trip().leg.gaze() is :road { screen.wait(1) }
   expect screen.text().contains("hmm...?")
-  while screen.app.leg.gaze() is not :mirror or screen.app.leg.ahead(0) is not :straight {
+  while screen.trip().leg.gaze() is not :mirror or screen.trip().leg.ahead(0) is not :straight {
     screen.wait(1)
   }
 
@@ -77,4 +85,69 @@ test "the mirror warns, then watches, and the parent names the child who shoved"
   screen.wait(10)
   expect screen.text().contains("WATCHING")
   expect screen.text().contains("Ada, I saw that.")
+}
+
+test "the title offers each rival, and a friend" {
+  expect Screen("").app.phase() is :title
+  for (key, level) in [("1", "dozy"), ("2", "sly"), ("3", "ruthless")] {
+    var screen = Screen(key)
+    expect screen.text().contains("the {level} computer")
+  }
+
+  expect Screen("4").app.game?.rival is none
+}
+
+test "the opponent doesn't change a seed's trip" {
+  expect Screen(each("1", "2", "3")).trip().leg == Screen("4").trip().leg
+}
+
+test "the computer moves its own child, and the keys can't" {
+  var screen = Screen("3{down}")
+  expect screen.trip().leg.cabin.children.right.stance is :sitting
+  screen.wait(10)
+  expect screen.trip().leg.cabin.children.right.stance is :leaning
+  expect screen.trip().leg.cabin.children.left.stance is :sitting
+}
+
+test "nothing happens in a pause" {
+  var screen = Screen("2")
+  screen.wait(5)
+  before = screen.trip().leg
+  screen.press(each("p", "q") + "d")
+  screen.wait(20)
+  expect screen.text().contains("PAUSED") and screen.trip().leg == before
+  screen.press(each("p", "\r"))
+  screen.wait(1)
+  expect screen.trip().leg.tick == 6
+}
+
+test "a stray Q or M doesn't end a trip" {
+  expect not Screen("4q").session.has_quit() and Screen("4qq").session.has_quit()
+  expect Screen("4m").app.phase() is :driving and Screen("4pm").app.phase() is :title
+}
+
+test "a rest stop shows the accounts, and waits for Enter while the players mash their keys" {
+  var screen = Screen("4")
+  screen.drive_to_stop()
+  screen.press("wasdijklm{left}")
+  screen.wait(5)
+  accounts = screen.trip().stop else panic("it left the stop")
+  expect screen.text().contains("THE FARM STAND")
+  expect screen.text().contains("territory {accounts.right.territory.with_commas()}")
+  screen.press("\r")
+  expect screen.text().contains("2/3 River Gorge")
+}
+
+test "the last stop names the winner, and offers a rematch on new roads" {
+  var screen = Screen("2")
+  first_road = screen.trip().leg.road
+  for _ in 0..3 {
+    screen.press("\r")
+    screen.drive_to_stop()
+  }
+
+  expect screen.text().contains("Ben rules the back seat!")
+  screen.press("\r")
+  expect screen.text().contains("the sly computer") and screen.trip().treats.right == 0
+  expect screen.trip().leg.route is :orchard and screen.trip().leg.road != first_road
 }

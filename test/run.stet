@@ -29,7 +29,12 @@ fn main() {
   :started(child) = exec.start(program, options) else panic("it didn't start")
   terminal = Exec.stream(child, :input) else panic("it has no terminal")
   var screen = tui.Pane.new(80, 24, 0)
-  wait_for(terminal, edit screen, "straight")
+  wait_for(terminal, edit screen, "a friend")
+  terminal.add("4d".bytes)
+  wait_for(terminal, edit screen, "Ada   leaning")
+  wait_for(terminal, edit screen, "WATCHING")
+  terminal.add("q".bytes)
+  wait_for(terminal, edit screen, "PAUSED")
   terminal.add("q".bytes)
 
   // Read to the end, since it can't end while the terminal's buffer is full.
