@@ -36,3 +36,16 @@ test "it says so if there's no terminal" {
   Terminal.attached = false
   expect main() == 1 and Log.lines.any(line => line.contains("can't use the terminal"))
 }
+
+test "a seed that isn't a number is refused" {
+  Env.arguments = ["--seed", "soon"]
+  expect main() == 2 and Terminal.mode is :normal
+}
+
+test "the car reaches the first rest stop by the clock" {
+  run_as_written()
+  Env.arguments = ["--seed", "1"]
+  Stdin.after(1s, "2")
+  Stdin.after(50s, "qq")
+  expect main() == 0 and Stdout.out.contains("REST STOP")
+}

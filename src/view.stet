@@ -38,8 +38,27 @@ pub fn show(edit app: App) {
     true
   })
 
-  if ui.every("tick", tick_time) { app.advance() }
-  ui.canvas((edit frame) => frame.put_frame(0, 0, picture(app)))
+  ui.with_size((columns, rows) => {
+    fits = columns >= screen_columns and rows >= screen_rows
+
+    // Nobody can play what they can't see, so shrinking the terminal pauses the trip.
+    if app.phase() is :driving and ui.every("tick", tick_time) {
+      if fits { app.advance() } else { app.pause() }
+    }
+
+    if fits {
+      ui.canvas((edit frame) => draw_centered(edit frame, picture(app)))
+    } else {
+      ui.text(
+        "The back seat needs {screen_columns} by {screen_rows} cells, and this terminal has {columns} by {rows}. Enlarge it, or press Ctrl-C to quit."
+      )
+    }
+  })
+}
+
+fn draw_centered(edit frame: Frame, inner: Frame) {
+  paint.fill_rows(edit frame, 0, frame.rows, paint.black)
+  frame.put_frame((frame.columns - inner.columns) / 2, (frame.rows - inner.rows) / 2, inner)
 }
 
 fn without_caps_lock(key: Key) -> Key {

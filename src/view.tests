@@ -32,6 +32,12 @@ fn Screen.press(edit self, keys: Str) {
   _ = @text()
 }
 
+// The real event loop draws as soon as it's resized, and that's when the view learns its new size.
+fn Screen.resize(edit self, size: (Int, Int)) {
+  @session.resize(size)
+  _ = @text()
+}
+
 fn Screen.wait(edit self, ticks: Size) {
   for _ in 0..ticks {
     @session.advance(tick_time)
@@ -150,4 +156,40 @@ test "the last stop names the winner, and offers a rematch on new roads" {
   screen.press("\r")
   expect screen.text().contains("the sly computer") and screen.trip().treats.right == 0
   expect screen.trip().leg.route is :orchard and screen.trip().leg.road != first_road
+}
+
+test "a terminal that's too small pauses the trip until the player is ready" {
+  var screen = Screen()
+  screen.wait(3)
+  screen.resize(each((79, 24), (80, 23)))
+  screen.wait(10)
+  expect screen.text().contains("needs 80 by 24") and screen.trip().leg.tick == 3
+  screen.resize((80, 24))
+  expect screen.text().contains("PAUSED")
+}
+
+test "a large terminal has the game in its middle" {
+  var screen = Screen(size: (100, 30))
+  expect screen.text().lines()[3].starts_with(" ".repeat(12) + "1/3 Orchard Lane")
+}
+
+type Step = press(key: u8) | wait | skip(ticks: u8) | drive_to_stop | resize(columns: u8, rows: u8)
+
+test "any keys, at any time and size, leave a screen that can be drawn" (steps: [Step]) {
+  keys = "wasdijkl1234pm\r\r\r"
+  var screen = Screen()
+  for step in steps.first_items(12) {
+    match step {
+      :press(key) => screen.session.send_keys("{Char(keys[key % keys.size])}")
+      :wait => screen.session.advance(tick_time)
+      :skip(ticks) => for _ in 0..ticks { screen.app.advance() }
+      :drive_to_stop => screen.drive_to_stop()
+      :resize(columns, rows) => screen.resize((Int(columns), Int(rows) / 4))
+    }
+
+    _ = screen.text()
+  }
+
+  screen.resize((80, 24))
+  expect screen.text().contains("D lean")
 }
