@@ -1,7 +1,7 @@
 // The computer's child. It has a player's four moves and a player's view, and it's slow to react.
 import random { Rng }
 import ./cabin { Cabin }
-import ./child { Move }
+import ./child { Move, Puff }
 import ./leg { Leg }
 import ./parent { Gaze }
 import ./road { Sharpness, Stretch, sight_ticks }
@@ -12,11 +12,12 @@ import ./sides { Side }
 type Reaction = Int where 1 <= it <= sight_ticks
 
 // `daydreams` is the chance that it fails to look up when it should. One that `feints` knows to
-// retreat from a brace, and not to lean on one.
-pub table Level | reaction: Reaction | daydreams: F64 | feints: Bool {
-  dozy          | 10                 | 0.45           | false
-  sly           | 6                  | 0.2            | true
-  ruthless      | 4                  | 0.03           | true
+// retreat from a brace, and not to lean on one. It keeps a `reserve` of puff for the next good
+// bend.
+pub table Level | reaction: Reaction | daydreams: F64 | feints: Bool | reserve: Puff {
+  dozy          | 10                 | 0.45           | false        | 70
+  sly           | 6                  | 0.2            | true         | 70
+  ruthless      | 4                  | 0.03           | true         | 35
 }
 
 // All that the rival decides from, and all of it is on the screen. `coming` is the road that it
@@ -49,9 +50,6 @@ pub fn Rival.play(edit self, leg: Leg) -> Move? {
   move
 }
 
-// It keeps this much puff for the next good bend.
-const reserve = 70
-
 fn decide(level: Level, side: Side, sight: Sight) -> Move {
   own = sight.cabin.children.of(side)
   sibling = sight.cabin.children.of(side.other())
@@ -62,7 +60,10 @@ fn decide(level: Level, side: Side, sight: Sight) -> Move {
   if level.feints and is_watched and sibling.is_off_balance() { return :retreat }
   if level.feints and is_close and sibling.stance is :bracing { return :sit }
   if slide >= Sharpness.sharp.slide { return :lean }
-  if own.puff <= reserve or (sight.cabin.seat.reach.of(side) == 0 and slide < 0) { return :sit }
+  if own.puff <= level.reserve or (sight.cabin.seat.reach.of(side) == 0 and slide < 0) {
+    return :sit
+  }
+
   if is_close and sibling.stance is :leaning and (slide < 0 or is_watched) { return :brace }
   if slide >= 0 and not is_watched { :lean } else { :sit }
 }

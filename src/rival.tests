@@ -42,6 +42,10 @@ test "each rival usually beats the one before" {
   expect wins(:rival(Rival(:ruthless, :left, 1)), :sly) >= 22
 }
 
+test "equal rivals win about as often from either seat" {
+  expect 12 <= wins(:rival(Rival(:sly, :left, 1)), :sly) <= 28
+}
+
 test "a rival's move lands a reaction time after it's chosen" {
   var rival = Rival(:ruthless, :right, 1)
   leg = Trip(1).leg
