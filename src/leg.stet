@@ -25,7 +25,11 @@ pub fn Leg.is_over(self) -> Bool { @tick >= @road.length() }
 // The road that's so many ticks ahead of the car.
 pub fn Leg.ahead(self, ticks: Size) -> Stretch { @road.at(@tick + ticks) }
 
-pub fn Leg.gaze(self) -> Gaze { @glances.at(@tick) }
+pub fn Leg.gaze(self) -> Gaze {
+  claim result == @glances.at(@tick)
+
+  @glances.at(@tick)
+}
 
 pub fn Leg.choose(edit self, side: Side, move: Move) { @cabin.choose(side, move) }
 
@@ -34,7 +38,7 @@ pub fn Leg.advance(edit self) {
 
   // The tick is played on the road that both children were shown.
   claim @cabin == (old @cabin).after((old self).ahead(0), (old self).gaze())
-  claim @tick == old @tick + 1 and @road == old @road
+  claim @tick == old @tick + 1 and @road == old @road and @glances == old @glances
 
   // Blame follows the same gaze that the mirror shows.
   claim if (old self).gaze() is not :mirror { @cabin.blame == old @cabin.blame }

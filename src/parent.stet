@@ -58,3 +58,9 @@ pub fn Glances.new(route: Route, ticks: Size, edit rng: Rng) -> Glances {
 pub fn Glances.at(self, tick: Size) -> Gaze {
   if tick < @gazes.size { @gazes[tick] } else { :road }
 }
+
+pub proof fn every_look_has_a_warning(glances: Glances, earlier: Size, tick: Size) {
+  require tick - 10 <= earlier < tick
+
+  claim if glances.at(tick) is :mirror { tick >= 10 and glances.at(earlier) is not :road }
+}
