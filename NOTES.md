@@ -17,3 +17,22 @@
    sees nothing that I can't.
 6. At a rest stop I'm credited with every strip that I held, and docked only for my own blame. I never
    owe treats.
+
+## Other rules
+- A child holds the strips of the middle seat that they cover completely, so the strip that the border
+  runs through is nobody's.
+- A shove that moves nothing, as against a brace or an equal lean, isn't blamed.
+- Holding still against a bend isn't blamed, though the car would have moved you.
+- A child who sits drifts slowly back toward their own seat, and still slides a little with the car.
+- A child who runs out of puff is winded for 1.5 seconds, and a scolding lasts as long. Keys pressed
+  then, or during a retreat or a topple, are ignored.
+- A child is off balance after leaning on a brace for 0.3 seconds. A topple that the parent doesn't see
+  wins ground, and costs about half of their puff.
+- Later legs have sharper bends, more glances and shorter warnings.
+- A rest stop resets places, puff and blame, so blame short of a scolding is forgiven. Docking can take
+  treats from earlier stops.
+- Equal territory earns neither child the bonus, and equal treats at the end are a tie.
+- The computer always plays Ben, and Ben's keys then do nothing.
+- Q is next to Ada's keys, so during a trip it pauses, and a second Q quits. Ctrl-C quits at once.
+- A terminal smaller than 80 by 24 pauses the trip.
+- A rematch is on new roads. Nothing is saved between runs.
