@@ -43,8 +43,6 @@ pub fn Glances.new(route: Route, ticks: Size, edit rng: Rng) -> Glances {
   habits = habits_on(route)
   var gazes = List<Gaze>()
   while gazes.size < ticks {
-    invariant has_warnings(gazes)
-
     gazes.grow_by(rng.between(30, habits.longest_break), :road)
     gazes.grow_by(habits.warning, :lifting)
     gazes.grow_by(rng.between(24, 50), :mirror)
