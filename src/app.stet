@@ -16,6 +16,13 @@ pub type Game {
 
 // There's no game while the title is showing.
 pub type App { pub readonly game: Game? = none, rng: Rng }
+  // Until a game is left or replaced, it's only by a tick or by driving on that anyone gains or
+  // loses anything.
+  claim every method except [start, leave_game, go_on, advance] {
+    if old @game is some(before) {
+      @game is some(game) and game.trip.has_standings_of(before.trip)
+    }
+  }
 
 pub type Phase = title | driving | paused | resting | arrived
 
@@ -56,6 +63,13 @@ pub fn App.go_on(edit self) {
 
 // A player can't move the computer's child.
 pub fn App.choose(edit self, side: Side, move: Move) {
+  // While the car is moving, either player's move reaches the trip just as it was asked for.
+  claim if old @game is some(before) {
+    is_heeded = (old self).phase() is :driving and before.rival?.side != side
+    trip = if is_heeded { before.trip.after_move(side, move) } else { before.trip }
+    @game == Game { ..before, trip }
+  }
+
   if @phase() is :driving and edit @game is some(game) and game.rival?.side != side {
     game.trip.choose(side, move)
   }

@@ -15,6 +15,13 @@ pub data Cabin {
 }
 
 pub fn Cabin.new() -> Cabin {
+  claim every side: Side {
+    result.seat.reach.of(side) == 0
+      and result.territory.of(side) == 0
+      and result.blame.of(side) == 0
+      and result.children.of(side).stance is :sitting
+  }
+
   Cabin {
     seat: Seat(),
     children: Pair { left: Child(), right: Child() },
@@ -25,7 +32,26 @@ pub fn Cabin.new() -> Cabin {
 
 pub fn Cabin.scoldings(self, side: Side) -> Size { @blame.of(side) / patience }
 
-pub fn Cabin.choose(edit self, side: Side, move: Move) { @children.of(side).choose(move) }
+pub fn Cabin.choose(edit self, side: Side, move: Move) {
+  // A move changes what its own child is doing, and nothing else.
+  claim @children.of(side) == (old @children).of(side).after_move(move)
+  claim @children.of(side.other()) == (old @children).of(side.other())
+  claim @has_standings_of(old self)
+
+  @children.of(side).choose(move)
+}
+
+// For claims, as `Child.after_move` is.
+pub fn Cabin.after_move(self, side: Side, move: Move) -> Cabin {
+  var next = copy self
+  next.choose(side, move)
+  next
+}
+
+// Whether nobody has gained or lost any ground, territory or blame.
+pub spec fn Cabin.has_standings_of(self, before: Cabin) -> Bool {
+  @seat == before.seat and @territory == before.territory and @blame == before.blame
+}
 
 // The cabin one tick later. Each child's part is worked out from this tick's cabin, so neither goes
 // first.

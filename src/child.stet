@@ -45,8 +45,23 @@ pub fn Child.new() -> Child { Child {} }
 
 // A move is ignored while a stance runs its course, so a key that repeats gains nothing.
 pub fn Child.choose(edit self, move: Move) {
+  // Asking for a move neither costs puff nor gives any back.
+  claim @puff == old @puff
+
+  // No other move can be taken for a lean.
+  claim if @is_shoving() { move is :lean or (old self).is_shoving() }
+
   if @ticks_left == 0 { @begin(move.stance()) }
 }
+
+// A claim can't make a call that edits its argument, so claims name a move's outcome by this.
+pub fn Child.after_move(self, move: Move) -> Child {
+  var next = copy self
+  next.choose(move)
+  next
+}
+
+pub spec fn Child.is_shoving(self) -> Bool { @stance is :leaning | :toppling }
 
 // A scolded child is sent back toward their own seat, whatever they were doing.
 pub fn Child.scold(edit self) { @begin(:scolded) }

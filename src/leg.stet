@@ -14,8 +14,21 @@ pub type Leg {
   pub readonly tick: Size = 0,
   pub readonly cabin: Cabin = Cabin(),
 }
+  // Only a tick can move a child, or change their territory or blame.
+  claim every method except [advance] { @tick == old @tick and @cabin.has_standings_of(old @cabin) }
+
+  // Nothing that a child does can change the road, or when the parent looks.
+  claim every method {
+    @route == old @route and @road == old @road and @glances == old @glances
+  }
+
+  // No strip is credited twice for one tick.
+  claim @cabin.territory.left + @cabin.territory.right <= 16 * @tick
 
 pub fn Leg.new(route: Route, edit rng: Rng) -> Leg {
+  // Both children start in their own seats, with nothing to their names.
+  claim result.route == route and result.tick == 0 and result.cabin == Cabin()
+
   road = Road(route, edit rng)
   Leg { route, road, glances: Glances(route, road.length(), edit rng) }
 }
@@ -31,7 +44,18 @@ pub fn Leg.gaze(self) -> Gaze {
   @glances.at(@tick)
 }
 
-pub fn Leg.choose(edit self, side: Side, move: Move) { @cabin.choose(side, move) }
+pub fn Leg.choose(edit self, side: Side, move: Move) {
+  claim @cabin == (old @cabin).after_move(side, move)
+
+  @cabin.choose(side, move)
+}
+
+// For claims, as `Child.after_move` is.
+pub fn Leg.after_move(self, side: Side, move: Move) -> Leg {
+  var next = copy self
+  next.choose(side, move)
+  next
+}
 
 pub fn Leg.advance(edit self) {
   require not @is_over()

@@ -3,6 +3,8 @@
 pub type Side = left | right
 
 pub fn Side.other(self) -> Side {
+  claim result != self
+
   if self is :left { :right } else { :left }
 }
 

@@ -13,6 +13,19 @@ pub type Trip {
   pub readonly stop: Pair<Account>? = none,
   rng: Rng,
 }
+  // Only a tick can change anyone's treats.
+  claim every method except [advance] { @treats == old @treats }
+
+  // Only a tick or a new leg can change anyone's ground, territory or blame.
+  claim every method except [advance, drive_on] { @has_standings_of(old self) }
+
+// Whether the car is where it was, and nobody has gained or lost anything.
+pub spec fn Trip.has_standings_of(self, before: Trip) -> Bool {
+  @leg.tick == before.leg.tick
+    and @leg.cabin.has_standings_of(before.leg.cabin)
+    and @treats == before.treats
+    and @stop == before.stop
+}
 
 pub fn Trip.new(seed: u64) -> Trip {
   var rng = random.new(seed)
@@ -20,7 +33,18 @@ pub fn Trip.new(seed: u64) -> Trip {
   Trip { leg, rng }
 }
 
-pub fn Trip.choose(edit self, side: Side, move: Move) { @leg.choose(side, move) }
+pub fn Trip.choose(edit self, side: Side, move: Move) {
+  claim self == Trip { ..old self, leg: (old @leg).after_move(side, move) }
+
+  @leg.choose(side, move)
+}
+
+// For claims, as `Child.after_move` is.
+pub fn Trip.after_move(self, side: Side, move: Move) -> Trip {
+  var next = copy self
+  next.choose(side, move)
+  next
+}
 
 pub fn Trip.advance(edit self) {
   require @stop is none

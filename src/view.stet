@@ -75,6 +75,16 @@ table opponent_for(key: Key) -> Opponent? {
 
 // Q is beside the left child's keys, so during a trip it only pauses, and a second press quits.
 fn press(edit app: App, key: Key) {
+  // On the road, a child's key makes that child's move, and any other key leaves the trip alone.
+  claim if (old app).phase() is :driving and (old app).game is some(before) {
+    app.game?.trip
+      == if move_for(key) is some((side, move)) and before.rival?.side != side {
+        before.trip.after_move(side, move)
+      } else {
+        before.trip
+      }
+  }
+
   match (app.phase(), key) {
     (:title | :paused | :arrived, :char('q')) => ui.quit()
     (:title, _) => if opponent_for(key) is some(opponent) { app.start(opponent) }
