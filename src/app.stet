@@ -1,8 +1,9 @@
 // Which screen the game is on, and who's playing. This module knows nothing about the terminal.
 import random { Rng }
+import ./cabin { Cabin }
 import ./child { Move }
 import ./rival { Level, Rival }
-import ./sides { Side }
+import ./sides { Pair, Side }
 import ./trip { Trip }
 
 // A player's child is on the left, and this is who's on the right.
@@ -37,6 +38,11 @@ pub fn App.phase(self) -> Phase {
 
 // Both seeds are drawn for any opponent, so that the choice doesn't change the roads.
 pub fn App.start(edit self, opponent: Opponent) {
+  // The trip starts even, whoever the opponent is.
+  claim @game is some(game)
+    and game.trip.treats == Pair { left: 0, right: 0 }
+    and game.trip.leg.cabin == Cabin()
+
   trip = Trip(@rng.next())
   rival_seed = @rng.next()
   rival: Rival? = if opponent is :computer(level) { Rival(level, :right, rival_seed) } else { none }
@@ -46,11 +52,22 @@ pub fn App.start(edit self, opponent: Opponent) {
 pub fn App.leave_game(edit self) { @game = none }
 
 pub fn App.pause(edit self) {
+  claim if old @game is some(before) { @game == Game { ..before, is_paused: true } }
+
   if edit @game is some(game) { game.is_paused = true }
 }
 
 // Goes on from a pause or a rest stop, or starts a rematch.
 pub fn App.go_on(edit self) {
+  claim if old @game is some(before) {
+    @game is some(game) and match (old self).phase() {
+      :paused => game == Game { ..before, is_paused: false }
+      :resting => game.trip.treats == before.trip.treats and game.trip.leg.cabin == Cabin()
+      :arrived => game.trip.treats == Pair { left: 0, right: 0 } and game.trip.leg.cabin == Cabin()
+      :title | :driving => game == before
+    }
+  }
+
   phase = @phase()
   edit game = @game else return
   match phase {
@@ -76,6 +93,25 @@ pub fn App.choose(edit self, side: Side, move: Move) {
 }
 
 pub fn App.advance(edit self) {
+  claim if (old self).phase() is not :driving { self == old self }
+
+  // The computer is shown the leg as it stands, and gets one move for its own child, as a player's
+  // key would. Then the trip goes on by one tick.
+  claim if (old self).phase() is :driving and old @game is some(before) {
+    if before.rival is some(rival) {
+      (next_rival, asked) = rival.after_play(before.trip.leg)
+      trip = if asked is some(move) {
+        before.trip.after_move(rival.side, move)
+      } else {
+        before.trip
+      }
+
+      @game == Game { ..before, trip: trip.after_tick(), rival: next_rival }
+    } else {
+      @game == Game { ..before, trip: before.trip.after_tick() }
+    }
+  }
+
   if @phase() is not :driving { return }
   edit game = @game else return
   if edit game.rival is some(rival) and rival.play(game.trip.leg) is some(move) {

@@ -28,6 +28,7 @@ pub type Leg {
 pub fn Leg.new(route: Route, edit rng: Rng) -> Leg {
   // Both children start in their own seats, with nothing to their names.
   claim result.route == route and result.tick == 0 and result.cabin == Cabin()
+  claim not result.is_over()
 
   road = Road(route, edit rng)
   Leg { route, road, glances: Glances(route, road.length(), edit rng) }
@@ -69,4 +70,11 @@ pub fn Leg.advance(edit self) {
 
   @cabin = @cabin.after(@ahead(0), @gaze())
   @tick += 1
+}
+
+// For claims, as `Child.after_move` is.
+pub fn Leg.after_tick(self) -> Leg {
+  var next = copy self
+  next.advance()
+  next
 }

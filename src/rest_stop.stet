@@ -21,6 +21,7 @@ pub fn settle(cabin: Cabin, side: Side, ticks: Size, brought: Size) -> Account {
   require ticks > 0
 
   claim result.territory == cabin.territory.of(side) and result.brought == brought
+  claim result.scoldings == cabin.blame.of(side) / 100
 
   // A treat for each strip that was held on average, to the nearest strip.
   claim -ticks < 2 * (result.earned * ticks - cabin.territory.of(side)) <= ticks

@@ -50,6 +50,13 @@ pub fn Rival.play(edit self, leg: Leg) -> Move? {
   move
 }
 
+// For claims, as `Child.after_move` is.
+pub fn Rival.after_play(self, leg: Leg) -> (Rival, Move?) {
+  var next = copy self
+  move = next.play(leg)
+  (next, move)
+}
+
 fn decide(level: Level, side: Side, sight: Sight) -> Move {
   own = sight.cabin.children.of(side)
   sibling = sight.cabin.children.of(side.other())

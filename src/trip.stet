@@ -1,5 +1,6 @@
 // A whole game: each leg in turn, with a rest stop after it.
 import random { Rng }
+import ./cabin { Cabin }
 import ./child { Move }
 import ./leg { Leg }
 import ./rest_stop { Account, settle }
@@ -13,6 +14,15 @@ pub type Trip {
   pub readonly stop: Pair<Account>? = none,
   rng: Rng,
 }
+  // The car stops just when the leg is over, and the accounts there are the children's own.
+  claim (@stop is not none) == @leg.is_over()
+  claim if @stop is some(accounts) {
+    every side: Side {
+      accounts.of(side).territory == @leg.cabin.territory.of(side)
+        and accounts.of(side).kept == @treats.of(side)
+    }
+  }
+
   // Only a tick can change anyone's treats.
   claim every method except [advance] { @treats == old @treats }
 
@@ -28,6 +38,9 @@ pub spec fn Trip.has_standings_of(self, before: Trip) -> Bool {
 }
 
 pub fn Trip.new(seed: u64) -> Trip {
+  claim result.leg.route is :orchard and result.leg.tick == 0 and result.leg.cabin == Cabin()
+  claim result.treats == Pair { left: 0, right: 0 }
+
   var rng = random.new(seed)
   leg = Leg(Route.all[0], edit rng)
   Trip { leg, rng }
@@ -49,8 +62,9 @@ pub fn Trip.after_move(self, side: Side, move: Move) -> Trip {
 pub fn Trip.advance(edit self) {
   require @stop is none
 
+  claim @leg == (old @leg).after_tick()
+
   // Treats change only on arrival, and each child then gets what their own account says.
-  claim (@stop is not none) == @leg.is_over()
   claim if @stop is none { @treats == old @treats }
   claim if @stop is some(accounts) {
     every side: Side {
@@ -67,6 +81,13 @@ pub fn Trip.advance(edit self) {
   @stop = Pair { left, right }
 }
 
+// For claims, as `Child.after_move` is.
+pub fn Trip.after_tick(self) -> Trip {
+  var next = copy self
+  next.advance()
+  next
+}
+
 pub fn Trip.next_route(self) -> Route? { Route.all.get(Int(@leg.route) + 1) }
 
 pub fn Trip.is_over(self) -> Bool { @stop is not none and @next_route() is none }
@@ -75,7 +96,8 @@ pub fn Trip.is_over(self) -> Bool { @stop is not none and @next_route() is none 
 pub fn Trip.drive_on(edit self) {
   require @stop is not none and not @is_over()
 
-  claim @treats == old @treats
+  // Nothing but treats carries over to the next leg.
+  claim Int(@leg.route) == Int(old @leg.route) + 1 and @leg.tick == 0 and @leg.cabin == Cabin()
 
   @leg = Leg(@next_route() else panic("the trip isn't over"), edit @rng)
   @stop = none
@@ -83,6 +105,10 @@ pub fn Trip.drive_on(edit self) {
 
 // The child with more treats, or none in a tie.
 pub fn Trip.leader(self) -> Side? {
+  claim every side: Side {
+    (result == side) == (@treats.of(side) > @treats.of(side.other()))
+  }
+
   if @treats.left == @treats.right { return none }
   if @treats.left > @treats.right { :left } else { :right }
 }

@@ -1,5 +1,3 @@
-import ./cabin { Cabin }
-
 // Drives to the next stop. The left child leans whenever the parent is watching the road.
 fn Trip.sneak_to_stop(edit self) {
   while @stop is none {
@@ -22,6 +20,12 @@ test "a trip has three legs, and treats carry over but nothing else does" {
 }
 
 test "nobody leads before the first stop" { expect Trip(7).leader() is none }
+
+test "equal treats are a tie, and one more wins" {
+  for (left, right, leader) in [(9, 9, none), (10, 9, some(Side.left)), (9, 10, some(Side.right))] {
+    expect Trip { ..Trip(7), treats: Pair { left, right } }.leader() == leader
+  }
+}
 
 test "territory is the count of the strips that were held in every tick" (
   seed: u64,
