@@ -1,9 +1,11 @@
 // The proof that neither seat is the better one: if the children swap places and the road is
-// reflected, they do exactly as well as before.
+// reflected, they do exactly as well as before. Nor does the computer know more than a player.
 import ./cabin { Cabin }
 import ./child { Move }
+import ./leg { Leg }
 import ./parent { Gaze }
-import ./road { Stretch }
+import ./rival { Rival }
+import ./road { Stretch, sight_ticks }
 import ./sides { Side }
 
 spec fn are_swapped(a: Cabin, b: Cabin) -> Bool { is_in_place_of(a, b) and is_in_place_of(b, a) }
@@ -44,4 +46,21 @@ pub fn a_move_favors_neither_side(
   a.choose(side, move)
   b.choose(side.other(), move)
   proof_only(are_swapped(a, b))
+}
+
+// Two legs that a player can't tell apart. The parent's later glances may differ in any way, and so
+// may the road beyond the horizon.
+spec fn look_alike(a: Leg, b: Leg) -> Bool {
+  a.route == b.route
+    and a.tick == b.tick
+    and a.cabin == b.cabin
+    and a.gaze() == b.gaze()
+    and every ticks in 0..=sight_ticks { a.ahead(ticks) == b.ahead(ticks) }
+}
+
+// It makes the same move in both, and remembers nothing that would tell them apart later.
+pub proof fn the_computer_sees_nothing_coming(rival: Rival, a: Leg, b: Leg) {
+  require look_alike(a, b)
+
+  claim identical(rival.after_play(a), rival.after_play(b))
 }

@@ -22,6 +22,9 @@ pub type Leg {
     @route == old @route and @road == old @road and @glances == old @glances
   }
 
+  // The car never drives past the rest stop.
+  claim @tick <= @road.length()
+
   // No strip is credited twice for one tick.
   claim @cabin.territory.left + @cabin.territory.right <= 16 * @tick
 
