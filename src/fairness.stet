@@ -7,6 +7,7 @@ import ./parent { Gaze }
 import ./rival { Rival }
 import ./road { Stretch, sight_ticks }
 import ./sides { Side }
+import ./trip { Trip }
 
 spec fn are_swapped(a: Cabin, b: Cabin) -> Bool { is_in_place_of(a, b) and is_in_place_of(b, a) }
 
@@ -46,6 +47,37 @@ pub fn a_move_favors_neither_side(
   a.choose(side, move)
   b.choose(side.other(), move)
   proof_only(are_swapped(a, b))
+}
+
+// The same trip as seen in a mirror: the children have swapped places and treats, and each bend of
+// this leg turns the other way.
+spec fn are_mirror_images(a: Trip, b: Trip) -> Bool {
+  (road_a, road_b) = (a.leg.road.stretches, b.leg.road.stretches)
+  are_swapped(a.leg.cabin, b.leg.cabin)
+    and a.treats.left == b.treats.right
+    and a.treats.right == b.treats.left
+    and a.leg.tick == b.leg.tick
+    and a.leg.has_glances_of(b.leg)
+    and road_a.size == road_b.size
+    and every tick in 0..road_a.size { road_b[tick] == reflected(road_a[tick]) }
+}
+
+// Mirror images stay so through each move and each tick, including the reckoning at the rest stop.
+pub proof fn a_trip_favors_neither_side(a: Trip, b: Trip, side: Side, move: Move) {
+  require are_mirror_images(a, b)
+
+  claim are_mirror_images(a.after_move(side, move), b.after_move(side.other(), move))
+  claim if a.after_tick() returns next_a {
+    if b.after_tick() returns next_b { are_mirror_images(next_a, next_b) }
+  }
+
+  claim (a.leader() == side) == (b.leader() == side.other())
+}
+
+// It makes no difference whose key the terminal reports first.
+pub proof fn neither_side_moves_first(trip: Trip, left: Move, right: Move) {
+  claim trip.after_move(:left, left).after_move(:right, right)
+    == trip.after_move(:right, right).after_move(:left, left)
 }
 
 // Two legs that a player can't tell apart. The parent's later glances may differ in any way, and so

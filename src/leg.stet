@@ -48,6 +48,8 @@ pub fn Leg.gaze(self) -> Gaze {
   @glances.at(@tick)
 }
 
+pub spec fn Leg.has_glances_of(self, other: Leg) -> Bool { @glances == other.glances }
+
 pub fn Leg.choose(edit self, side: Side, move: Move) {
   claim @cabin == (old @cabin).after_move(side, move)
 
