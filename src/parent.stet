@@ -30,11 +30,18 @@ table habits_on(route: Route) -> Habits {
 pub type Glances { gazes: List<Gaze> }
   claim has_warnings(@gazes)
 
-// The parent's eyes have been off the road for half a second before any tick in the mirror.
+// The parent's eyes have been off the road for half a second before any tick in the mirror, and for
+// a look's first tick, all of that was the warning.
 spec fn has_warnings(gazes: [Gaze]) -> Bool {
   every tick in 0..gazes.size {
     if gazes[tick] is :mirror {
-      tick >= 10 and every earlier in tick - 10..tick { gazes[earlier] is not :road }
+      tick >= 10 and every earlier in tick - 10..tick {
+        if gazes[tick - 1] is :mirror {
+          gazes[earlier] is not :road
+        } else {
+          gazes[earlier] is :lifting
+        }
+      }
     }
   }
 }
@@ -61,4 +68,7 @@ pub proof fn every_look_has_a_warning(glances: Glances, earlier: Size, tick: Siz
   require tick - 10 <= earlier < tick
 
   claim if glances.at(tick) is :mirror { tick >= 10 and glances.at(earlier) is not :road }
+  claim if glances.at(tick) is :mirror and glances.at(tick - 1) is not :mirror {
+    glances.at(earlier) is :lifting
+  }
 }
