@@ -1,0 +1,58 @@
+// What a player can count on, whatever their sibling, the road and the parent do.
+import ./cabin { Cabin }
+import ./child { Move }
+import ./leg { Leg }
+import ./parent { Gaze }
+import ./rest_stop { settle }
+import ./road { Stretch }
+import ./sides { Pair, Side }
+import ./trip { Trip }
+
+spec fn is_innocent(cabin: Cabin, side: Side) -> Bool {
+  cabin.blame.of(side) == 0 and not cabin.children.of(side).is_shoving()
+}
+
+// A child starts each leg innocent, and only their own lean can end that. Until it does, they lose
+// no treats.
+pub proof fn only_a_lean_gets_you_into_trouble(trip: Trip, side: Side, mover: Side, move: Move) {
+  require is_innocent(trip.leg.cabin, side)
+
+  claim is_innocent(Cabin(), side)
+  claim if (mover, move) != (side, :lean) {
+    is_innocent(trip.after_move(mover, move).leg.cabin, side)
+  }
+
+  claim if trip.after_tick() returns next {
+    is_innocent(next.leg.cabin, side) and next.treats.of(side) >= trip.treats.of(side)
+  }
+}
+
+// The title screen promises this of the bends that have two arrows or more, and of braking.
+pub proof fn a_good_bend_excuses_a_lean(cabin: Cabin, side: Side, stretch: Stretch, gaze: Gaze) {
+  require cabin.children.of(side).stance is :leaning
+  require stretch is :braking or (stretch is :bend(turn, :sharp | :hairpin) and turn == side)
+
+  claim if cabin.after(stretch, gaze) returns next { next.blame.of(side) == cabin.blame.of(side) }
+}
+
+pub proof fn a_brace_holds(cabin: Cabin, side: Side, stretch: Stretch, gaze: Gaze) {
+  require cabin.children.of(side).stance is :bracing
+
+  claim if cabin.after(stretch, gaze) returns next {
+    next.seat.reach.of(side) == cabin.seat.reach.of(side)
+  }
+}
+
+// A rest stop pays for no more seat than there is, and holding more of it never pays less.
+pub proof fn the_seat_is_paid_for_once(leg: Leg, side: Side, treats: Pair<Size>) {
+  require leg.tick > 0
+
+  claim if settle(leg.cabin, side, leg.tick, treats.of(side)) returns own {
+    if settle(leg.cabin, side.other(), leg.tick, treats.of(side.other())) returns sibling {
+      // There are 16 strips, and both children's halves may be rounded up.
+      own.earned + sibling.earned <= 17
+        and own.bonus + sibling.bonus <= 2
+        and (own.territory < sibling.territory or own.earned >= sibling.earned)
+    }
+  }
+}
