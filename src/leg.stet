@@ -22,6 +22,9 @@ pub type Leg {
     @route == old @route and @road == old @road and @glances == old @glances
   }
 
+  // The road has as much for one child as for the other.
+  claim @road.is_balanced()
+
   // The car never drives past the rest stop.
   claim @tick <= @road.length()
 

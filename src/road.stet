@@ -57,6 +57,8 @@ const opening_straight = 3 * ticks_per_second
 // Each side gets the same bends, in an order of its own. They're dealt one to each side at a time,
 // so that nobody faces more than two in a row.
 pub fn Road.new(route: Route, edit rng: Rng) -> Road {
+  claim result.is_balanced()
+
   bends = route.bends(edit rng)
   var decks = Pair { left: bends, right: bends }
   for side in Side.all { rng.shuffle(edit decks.of(side)) }
@@ -66,16 +68,31 @@ pub fn Road.new(route: Route, edit rng: Rng) -> Road {
 
   var road = Road { stretches: List.filled(opening_straight, Stretch.straight) }
   for deal in 0..bends.size {
-    first: Side = if rng.chance(0.5) { :left } else { :right }
-    for turn in [first, first.other()] {
-      bend = decks.of(turn)[deal]
-      road.add(:bend(turn, bend.sharpness), bend.ticks, edit rng)
-    }
+    invariant road.has_dealt(:left, decks.left[..deal])
+      and road.has_dealt(:right, decks.right[..deal])
 
+    road.add_bends(Pair { left: decks.left[deal], right: decks.right[deal] }, edit rng)
     if brakes_after[deal] { road.add(:braking, rng.between(20, 30), edit rng) }
   }
 
   road
+}
+
+// It bends for as long to the left as to the right, at each sharpness.
+pub spec fn Road.is_balanced(self) -> Bool {
+  every sharpness: Sharpness { @ticks_on(:left, sharpness) == @ticks_on(:right, sharpness) }
+}
+
+spec fn Road.ticks_on(self, turn: Side, sharpness: Sharpness) -> Int {
+  @stretches.count_of(:bend(turn, sharpness))
+}
+
+spec fn Road.has_dealt(self, turn: Side, bends: [Bend]) -> Bool {
+  every sharpness: Sharpness { @ticks_on(turn, sharpness) == ticks_in(bends, sharpness) }
+}
+
+spec fn ticks_in(bends: [Bend], sharpness: Sharpness) -> Int {
+  bends.sum(bend => if bend.sharpness == sharpness { bend.ticks } else { 0 })
 }
 
 fn Route.bends(self, edit rng: Rng) -> List<Bend> {
@@ -85,8 +102,31 @@ fn Route.bends(self, edit rng: Rng) -> List<Bend> {
   kinds.map(sharpness => Bend { sharpness, ticks: rng.between(36, 56) })
 }
 
+// Adds a bend to each side. Either may come first.
+fn Road.add_bends(edit self, bends: Pair<Bend>, edit rng: Rng) {
+  claim every turn: Side {
+    every sharpness: Sharpness {
+      @ticks_on(turn, sharpness) - (old self).ticks_on(turn, sharpness)
+        == if bends.of(turn).sharpness == sharpness { bends.of(turn).ticks } else { 0 }
+    }
+  }
+
+  first: Side = if rng.chance(0.5) { :left } else { :right }
+  for turn in [first, first.other()] {
+    bend = bends.of(turn)
+    @add(:bend(turn, bend.sharpness), bend.ticks, edit rng)
+  }
+}
+
 // Adds a bend or a braking, and the straight that follows it.
 fn Road.add(edit self, stretch: Stretch, ticks: Size, edit rng: Rng) {
+  claim every turn: Side {
+    every sharpness: Sharpness {
+      @ticks_on(turn, sharpness) - (old self).ticks_on(turn, sharpness)
+        == if stretch == :bend(turn, sharpness) { ticks } else { 0 }
+    }
+  }
+
   @stretches.grow_by(ticks, stretch)
   @stretches.grow_by(rng.between(14, 44), :straight)
 }
