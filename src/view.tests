@@ -1,49 +1,9 @@
-// A Session runs the view with no terminal.
+import ./screen { Screen }
 
 const up = "\x1b[A"
 const down = "\x1b[B"
 const right = "\x1b[C"
 const left = "\x1b[D"
-
-// The game on a terminal of its own.
-type Screen { app: App, session: ui.Session }
-
-// By default, it starts a game between friends.
-fn Screen.new(keys: Str = "4", size: (Int, Int) = (80, 24)) -> Screen {
-  var screen = Screen { app: App(1), session: ui.Session.new(size) }
-  screen.press(keys)
-  screen
-}
-
-fn Screen.trip(self) -> Trip { @app.game?.trip else panic("there's no game") }
-
-// This skips the drawing, to save time.
-fn Screen.drive_to_stop(edit self) {
-  while @app.phase() is :driving { @app.advance() }
-}
-
-fn Screen.text(edit self) -> Text {
-  edit app = @app
-  @session.render((edit provider) => with ui.View = edit provider { show(edit app) }).text()
-}
-
-fn Screen.press(edit self, keys: Str) {
-  @session.send_keys(keys)
-  _ = @text()
-}
-
-// The real event loop draws as soon as it's resized, and that's when the view learns its new size.
-fn Screen.resize(edit self, size: (Int, Int)) {
-  @session.resize(size)
-  _ = @text()
-}
-
-fn Screen.wait(edit self, ticks: Size) {
-  for _ in 0..ticks {
-    @session.advance(tick_time)
-    _ = @text()
-  }
-}
 
 test "the first bend is announced, and painted on the road, before the car reaches it" {
   var screen = Screen()

@@ -1,0 +1,105 @@
+// Helpers that play the game with no terminal, and read its screen as a player would.
+import random
+import extra/term_ui as ui
+import extra/tui { Color, Frame }
+import ./app { App }
+import ./child { Move }
+import ./sides { Side }
+import ./trip { Trip }
+import ./view
+
+// The game on a terminal of its own.
+pub data Screen { app: App, session: ui.Session }
+
+// By default, it starts a game between friends.
+pub fn Screen.new(keys: Str = "4", size: (Int, Int) = (80, 24)) -> Screen {
+  var screen = Screen { app: App(1), session: ui.Session.new(size) }
+  screen.press(keys)
+  screen
+}
+
+pub fn Screen.trip(self) -> Trip { @app.game?.trip else panic("there's no game") }
+
+// This skips the drawing, to save time.
+pub fn Screen.drive_to_stop(edit self) {
+  while @app.phase() is :driving { @app.advance() }
+}
+
+fn Screen.frame(edit self) -> Frame {
+  edit app = @app
+  @session.render((edit provider) => with ui.View = edit provider { view.show(edit app) })
+}
+
+pub fn Screen.text(edit self) -> Text { @frame().text() }
+
+pub fn Screen.press(edit self, keys: Str) {
+  @session.send_keys(keys)
+  _ = @text()
+}
+
+// The real event loop draws as soon as it's resized, and that's when the view learns its new size.
+pub fn Screen.resize(edit self, size: (Int, Int)) {
+  @session.resize(size)
+  _ = @text()
+}
+
+pub fn Screen.wait(edit self, ticks: Size) {
+  for _ in 0..ticks {
+    @session.advance(50ms)
+    _ = @text()
+  }
+}
+
+// Plays a whole trip between friends who move at random. It shows `look` the screen about twice a
+// second, and at each rest stop.
+pub fn watch_a_trip(seed: Int, look: fn(Trip, Picture)) {
+  var screen = Screen { app: App(seed), session: ui.Session.new((80, 24)) }, rng = random.new(seed)
+  screen.press("4")
+  moves: [Move] = [:lean, :lean, :lean, :sit, :brace, :retreat]
+  while not screen.trip().is_over() {
+    screen.app.go_on()
+    for side in Side.all {
+      if rng.chance(0.06) { screen.app.choose(side, moves[rng.below(moves.size)]) }
+    }
+
+    screen.app.advance()
+    trip = screen.trip()
+    if trip.leg.tick % 11 == 0 or trip.stop is not none { look(trip, screen.picture()) }
+  }
+}
+
+pub data Cell { char: Char, color: Color, background: Color }
+pub data Picture { rows: List<List<Cell>> }
+
+pub fn Screen.picture(edit self) -> Picture {
+  Picture {
+    rows: @frame().runs().map(runs => runs.flat_map(run => run.text.char_list()
+      .map(char => Cell { char, color: run.style.color, background: run.style.background }))),
+  }
+}
+
+// The words in some columns of a row, with one space between them.
+pub fn Picture.words(self, row: Size, from: Size = 0, to: Size = 80) -> Text {
+  var text = ""
+  for cell in @rows[row][from..to] { text.push_char(cell.char) }
+  text.words().list().join(" ")
+}
+
+// What a player would call a color.
+pub type Hue = gray | red | orange | yellow | blue | other
+
+// The terminal's colors 16 to 231 are a cube with six levels of red, green and blue.
+pub fn hue_of(color: Color) -> Hue {
+  :numbered(number) = color else return :other
+  if number >= 232 { return :gray }
+  if number < 16 { return :other }
+  (red, green, blue) = ((number - 16) / 36, (number - 16) / 6 % 6, (number - 16) % 6)
+  if red > green and green == blue { return :red }
+  if red > green > blue { return :orange }
+  if red == green and green > blue { return :yellow }
+  if blue > green > red { :blue } else { :other }
+}
+
+pub fn hue_for(child: Side) -> Hue {
+  if child is :left { :orange } else { :blue }
+}

@@ -1,0 +1,140 @@
+// A player decides when to lean by the road's colors and arrows, so these tests read both off the
+// screen, and compare them with what the road will do.
+import ./cabin { Cabin }
+import ./screen { Hue, Picture, hue_for, hue_of, watch_a_trip }
+import ./sides { Side }
+
+const markings = Color.numbered(252)
+
+// The color of the child who's thrown toward the middle, or red if both are.
+fn due_hue(stretch: Stretch) -> Hue {
+  match Side.all.filter(side => stretch.slide(side) > 0) {
+    [] => :gray
+    [side] => hue_for(side)
+    else => :red
+  }
+}
+
+// More arrows for a harder throw, and they point the way that it goes.
+table due_arrows(ada_slide: Int, ben_slide: Int) -> Str {
+  0  | 0  => ""
+  30 | 30 => "▶ ◀"
+  15 | _  => "▶"
+  30 | _  => "▶ ▶"
+  42 | _  => "▶ ▶ ▶"
+  _  | 15 => "◀"
+  _  | 30 => "◀ ◀"
+  _  | 42 => "◀ ◀ ◀"
+  _  | _  => "no such road"
+}
+
+fn arrows_for(stretch: Stretch) -> Str { due_arrows(stretch.slide(:left), stretch.slide(:right)) }
+
+// The stretches of the next four seconds, nearest first.
+fn in_sight(leg: Leg) -> List<Stretch> {
+  var stretches = List.filled_by(81, ticks => leg.road.at(leg.tick + ticks))
+  stretches.dedup()
+  stretches
+}
+
+// The tarmac in one line of pixels, where line 0 is under the car and line 15 is at the horizon.
+fn Picture.tarmac(self, route: Route, line: Size) -> List<(Int, Color)> {
+  var pixels = List<(Int, Color)>()
+  for column, cell in @rows[11 - line / 2] {
+    color = if line % 2 == 1 and cell.char == '▀' { cell.color } else { cell.background }
+    is_ground = scenery_of(route).ground.any(number => color == :numbered(number))
+    if not is_ground and color != markings { pixels.push((column, color)) }
+  }
+
+  pixels
+}
+
+fn Picture.road_hues(self, route: Route) -> List<Hue> {
+  List.filled_by(16, line => {
+    var hues = @tarmac(route, line).map(((_, color)) => hue_of(color))
+    hues.dedup()
+    [hue] = hues else panic("line {line} of the road is {hues}")
+    hue
+  })
+}
+
+fn Picture.arrows(self, row: Size) -> Text {
+  @rows[row].filter(cell => cell.char is '▶' | '◀').map(cell => "{cell.char}").join(" ")
+}
+
+test "the road is painted in the colors and arrows of what it will do, as far as the horizon" {
+  var kinds_seen = List<Stretch>()
+  watch_a_trip(1, (trip, picture) => {
+    if trip.stop is not none { return }
+    stretches = in_sight(trip.leg)
+    hues = picture.road_hues(trip.leg.route)
+
+    // A straight parts any two bends, so each band of color is the next stretch.
+    bands = hues.chunks_by(hue => hue).list()
+    expect bands.map(band => band[0]) == stretches.map(stretch => due_hue(stretch))
+
+    var lines = List<Stretch>()
+    for at, band in bands { lines.grow_by(band.size, stretches[at]) }
+    for row in 0..8 {
+      (near, far) = (lines[2 * row], lines[2 * row + 1])
+      expect picture.arrows(11 - row) == if near == far { arrows_for(near) } else { "" }
+      if near == far { kinds_seen.push_unique(near) }
+    }
+  })
+
+  expect kinds_seen.size == 8
+}
+
+test "the road curves the way that the car is turning" {
+  watch_a_trip(2, (trip, picture) => {
+    leg = trip.leg
+    if trip.stop is none and leg.ahead(0) is :bend(turn, _) and leg.ahead(30) == leg.ahead(0) {
+      tarmac = picture.tarmac(leg.route, 7)
+      center = tarmac.sum(((column, _)) => column) / tarmac.size
+      expect if turn is :left { center < 38 } else { center > 41 }
+    }
+  })
+}
+
+fn due_label(stretch: Stretch) -> Text {
+  match stretch {
+    :straight => "straight"
+    :bend(turn, sharpness) => "{sharpness.name} {turn.name} {arrows_for(stretch)}"
+    :braking => "braking ▶ ◀"
+  }
+}
+
+test "the dashboard says what the road is doing, and how soon it does something else" {
+  watch_a_trip(3, (trip, picture) => {
+    if trip.stop is not none { return }
+    now = trip.leg.road.at(trip.leg.tick)
+    expect picture.words(12, 0, 40) == "now {due_label(now)}"
+    expect hue_of(picture.rows[12][8].color) == due_hue(now)
+
+    coming = List.filled_by(81, ticks => trip.leg.road.at(trip.leg.tick + ticks))
+    if coming.find_where(stretch => stretch != now) is some(ticks) {
+      seconds = (F64(ticks) / 20.0).to_fixed(1)
+      expect picture.words(12, 40) == "in {seconds}s {due_label(coming[ticks])}"
+      expect hue_of(picture.rows[12][53].color) == due_hue(coming[ticks])
+    } else {
+      expect picture.words(12, 40) == ""
+    }
+  })
+}
+
+fn blame_for_a_lean(side: Side, stretch: Stretch) -> Size {
+  var cabin = Cabin()
+  cabin.choose(side, :lean)
+  cabin.after(stretch, :mirror).blame.of(side)
+}
+
+test "two arrows or more excuse a whole lean, and one arrow half" (side: Side, stretch: Stretch) {
+  if stretch.slide(side) < 0 { return }
+  whole = blame_for_a_lean(side, :straight)
+  expect whole > 0
+  expect blame_for_a_lean(side, stretch) == match arrows_of(stretch).words().count() {
+    0 => whole
+    1 => whole / 2
+    else => 0
+  }
+}
