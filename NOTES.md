@@ -31,6 +31,8 @@
 - Later legs have sharper bends, more glances and shorter warnings.
 - A rest stop resets places, puff and blame, so blame short of a scolding is forgiven. Docking can take
   treats from earlier stops.
+- A bar is empty only at nothing, and full only at the whole. So the blame bar is never seen full: the
+  step that would fill it is a scolding, and it starts again.
 - Equal territory earns neither child the bonus, and equal treats at the end are a tie.
 - The computer always plays Ben, and Ben's keys then do nothing.
 - Q is next to Ada's keys, so during a trip it pauses, and a second Q quits. Ctrl-C quits at once.

@@ -39,7 +39,18 @@ pub fn put_centered(edit frame: Frame, row: Int, text: Str, style: Style) {
   frame.put((frame.columns - text.char_count()) / 2, row, text, style)
 }
 
-// Draws a bar of `width` cells. Any amount above nothing shows.
+// How many of a bar's cells are filled.
+fn filled_cells(amount: Size, whole: Size, width: Size) -> Size {
+  require amount <= whole and whole > 0 and width >= 2
+
+  // A bar is empty only for nothing, and full only for the whole.
+  claim (result == 0) == (amount == 0)
+  claim (result == width) == (amount == whole) and result <= width
+
+  if amount == whole { width } else { min((amount * width).ceil_div(whole), width - 1) }
+}
+
+// Draws a bar of `width` cells.
 pub fn put_bar(
   edit frame: Frame,
   column: Int,
@@ -49,7 +60,7 @@ pub fn put_bar(
   color: Color,
 ) {
   (amount, whole) = share
-  filled = (amount * width).ceil_div(whole)
+  filled = filled_cells(amount, whole, width)
   frame.put(column, row, "─".repeat(width), ink(:numbered(240)))
   frame.put(column, row, "■".repeat(filled), ink(color))
 }
