@@ -12,8 +12,8 @@ import ./view
 pub data Screen { app: App, session: ui.Session }
 
 // By default, it starts a game between friends.
-pub fn Screen.new(keys: Str = "4", size: (Int, Int) = (80, 24)) -> Screen {
-  var screen = Screen { app: App(1), session: ui.Session.new(size) }
+pub fn Screen.new(keys: Str = "4", size: (Int, Int) = (80, 24), seed: Int = 1) -> Screen {
+  var screen = Screen { app: App(seed), session: ui.Session.new(size) }
   screen.press(keys)
   screen
 }
@@ -53,8 +53,7 @@ pub fn Screen.wait(edit self, ticks: Size) {
 // Plays a whole trip between friends who move at random. It shows `look` the screen about twice a
 // second, and at each rest stop.
 pub fn watch_a_trip(seed: Int, look: fn(Trip, Picture)) {
-  var screen = Screen { app: App(seed), session: ui.Session.new((80, 24)) }, rng = random.new(seed)
-  screen.press("4")
+  var screen = Screen(seed: seed), rng = random.new(seed)
   moves: [Move] = [:lean, :lean, :lean, :sit, :brace, :retreat]
   while not screen.trip().is_over() {
     screen.app.go_on()

@@ -1,0 +1,76 @@
+// These tests read a rest stop's card off the screen, and compare it with the trip's accounts.
+import ./screen { Picture, Screen, hue_for, hue_of, watch_a_trip }
+
+// The card's lines on one child's half of the screen.
+fn Picture.card(self, side: Side, top: Size, count: Size) -> List<Text> {
+  from = if side is :left { 0 } else { 40 }
+  List.filled_by(count, line => @words(top + line, from, from + 40))
+}
+
+test "each account is under its own child's name, and adds up to the treats that are drawn" {
+  var stops = 0
+  watch_a_trip(each(1, 2), (trip, picture) => {
+    accounts = trip.stop else return
+    expect accounts.left != accounts.right
+    for (side, name, column) in [(Side.left, "Ada", 6), (Side.right, "Ben", 46)] {
+      account = accounts.of(side)
+      scoldings = trip.leg.cabin.blame.of(side) / 100
+      expect picture.card(side, 2, 6) == [
+        name,
+        "treats so far {account.brought}",
+        "territory {trip.leg.cabin.territory.of(side).with_commas()} +{account.earned}",
+        "holding the most +{account.bonus}",
+        "{scoldings} scolding{if scoldings == 1 { "" } else { "s" }} -{account.docked}",
+        "treats {trip.treats.of(side)}",
+      ]
+
+      expect hue_of(picture.rows[2][column].color) == hue_for(side)
+      expect picture.card(side, 8, 3).join("") == "●".repeat(trip.treats.of(side))
+    }
+
+    if not trip.is_over() { expect picture.words(11) == "" }
+    stops += 1
+  })
+
+  expect stops == 3
+}
+
+// The sneaks lean whenever the parent is watching the road, and anyone else keeps retreating.
+fn arrival(seed: Int, sneaks: [Side]) -> Screen {
+  var screen = Screen(seed: seed)
+  while not screen.trip().is_over() {
+    screen.app.go_on()
+    is_safe = screen.trip().leg.gaze() is :road
+    for side in Side.all {
+      screen.app.choose(
+        side,
+        if not sneaks.has(side) { :retreat } else if is_safe { :lean } else { :sit },
+      )
+    }
+
+    screen.app.advance()
+  }
+
+  screen
+}
+
+test "the verdict names the child with more treats" {
+  (side, name) = each((Side.left, "Ada"), (Side.right, "Ben"))
+  var screen = arrival(1, [side])
+  expect screen.trip().treats.of(side) > screen.trip().treats.of(side.other())
+  expect screen.picture().words(11) == "{name} rules the back seat!"
+}
+
+test "the verdict is a tie when treats are equal, whether or not there are any" {
+  sneaks: List<Side> = if each(true, false) { [:left, :right] } else { [] }
+  for seed in 0..100 {
+    var screen = arrival(seed, sneaks)
+    treats = screen.trip().treats
+    if treats.left != treats.right { continue }
+    expect (treats.left == 0) == sneaks.is_empty()
+    expect screen.picture().words(11) == "A tie. You'll have to share."
+    return
+  }
+
+  panic("no trip ended in a tie")
+}
