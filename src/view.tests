@@ -22,11 +22,25 @@ fn stances_after(keys: Str) -> Text {
   "{children.left.stance.name} {children.right.stance.name}"
 }
 
+test "a tick takes a twentieth of a second, and keys don't hurry it" {
+  var screen = Screen()
+  screen.session.advance(49ms)
+  screen.press("dsjk")
+  expect screen.trip().leg.tick == 0
+  screen.session.advance(1ms)
+  screen.press("dsjk")
+  expect screen.trip().leg.tick == 1
+}
+
 test "each child has keys of their own" {
   expect stances_after(each("d{down}", "dk", "DK")) == "leaning bracing"
   expect stances_after(each("s{right}", "sl")) == "bracing retreating"
   expect stances_after(each("a{left}", "aj")) == "retreating leaning"
   expect stances_after(each("d{left}w{up}", "djwi")) == "sitting sitting"
+
+  var screen = Screen()
+  expect screen.picture().words(23, 0, 40) == "D lean S brace A retreat W sit"
+  expect screen.picture().words(23, 40) == "← lean ↓ brace → retreat ↑ sit"
 }
 
 test "the cushion shows who holds each strip" {

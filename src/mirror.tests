@@ -1,0 +1,57 @@
+// These tests read the mirror off the screen, and compare it with where the parent is looking.
+import ./screen { Hue, Picture, Screen, hue_of, watch_a_trip }
+
+table due_sign(gaze: Gaze) -> (Str, Hue) {
+  :road    => ("eyes on the road", :gray)
+  :lifting => ("hmm...?", :yellow)
+  :mirror  => ("WATCHING", :red)
+}
+
+fn Picture.sign(self) -> (Text, Hue) { (@words(3, 28, 52), hue_of(@rows[3][28].background)) }
+
+test "in every tick, the mirror shows the gaze that the tick is judged by" {
+  var screen = Screen(), shown = List<Hue>(), looks = 0
+  for _ in 0..400 {
+    leg = screen.trip().leg
+    picture = screen.picture()
+    (caption, hue) = picture.sign()
+    expect (caption[..], hue) == due_sign(leg.gaze())
+    for column in [0, 78] {
+      expect picture.words(15, column, column + 2) == if hue is :gray { "" } else { "!!" }
+    }
+
+    // This part believes only the screen. Red follows half a second of yellow, and blame needs red.
+    if hue is :red and shown.last() != :red {
+      expect shown.last_items(10) == List.filled(10, Hue.yellow)
+      looks += 1
+    }
+
+    shown.push(hue)
+    screen.session.send_keys("dj")
+    screen.wait(1)
+    if hue is not :red { expect screen.trip().leg.cabin.blame == leg.cabin.blame }
+  }
+
+  expect looks >= 2 and screen.trip().leg.cabin.blame.right > 0
+}
+
+test "the parent names just the children who are being scolded" {
+  var named = List<Text>()
+  watch_a_trip(15, (trip, picture) => {
+    if trip.stop is not none { return }
+    expect picture.sign().1 == due_sign(trip.leg.gaze()).1
+
+    children = trip.leg.cabin.children
+    due = match (children.left.stance, children.right.stance) {
+      (:scolded, :scolded) => "\"Both"
+      (:scolded, _) => "\"Ada,"
+      (_, :scolded) => "\"Ben,"
+      else => ""
+    }
+
+    expect picture.words(13, 2, 78).cut(' ').0 == due
+    named.push_unique(due)
+  })
+
+  expect named.size == 4
+}
