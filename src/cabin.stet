@@ -86,6 +86,16 @@ pub fn Cabin.after(self, stretch: Stretch, gaze: Gaze) -> Cabin {
     }
   }
 
+  // Each hundred steps of a child's own blame get them a scolding, and nothing else does.
+  claim every side: Side {
+    is_scolded = result.children.of(side).stance is :scolded
+    if result.blame.of(side) / 100 > @blame.of(side) / 100 {
+      is_scolded
+    } else {
+      not is_scolded or @children.of(side).stance is :scolded
+    }
+  }
+
   var next = copy self
   next.seat.shift(Pair { left: @push(:left, stretch), right: @push(:right, stretch) })
   next.finish_tick(:left, self, stretch, gaze)

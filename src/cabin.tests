@@ -103,6 +103,17 @@ test "a retreat topples nobody if it comes too soon" {
   expect cabin.children.left.stance is :leaning and cabin.blame.left == 0
 }
 
+test "a break in the leaning starts the count toward losing balance again" {
+  var cabin = straining(5)
+  cabin.choose(:left, :brace)
+  cabin.ride(left_bend, 1)
+  cabin.choose(:left, :lean)
+  cabin.ride(left_bend, 5)
+  expect not cabin.children.left.is_off_balance()
+  cabin.ride(left_bend, 1)
+  expect cabin.children.left.is_off_balance()
+}
+
 test "a child who stops leaning in time keeps their balance" {
   var cabin = straining(20)
   cabin.choose(:right, :retreat)

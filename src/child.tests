@@ -42,3 +42,20 @@ test "a winded child has to get their breath back" {
   child.wait(1)
   expect child.stance is :sitting and child.puff == 60
 }
+
+test "a scolding lasts for a second and a half, and neither it nor a topple can be cut short" {
+  var scolded = Child(), toppling = Child()
+  scolded.scold()
+  toppling.topple()
+  move = each(Move.all)
+  for (start, ticks) in [(scolded, 30), (toppling, 8)] {
+    var child = copy start
+    for _ in 0..ticks {
+      child.choose(move)
+      expect child.stance == start.stance
+      child.wait(1)
+    }
+
+    expect child.stance is :sitting
+  }
+}

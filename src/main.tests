@@ -49,3 +49,20 @@ test "the car reaches the first rest stop by the clock" {
   Stdin.after(50s, "qq")
   expect main() == 0 and Stdout.out.contains("REST STOP")
 }
+
+// All that's drawn in the first ten seconds of a game against the computer.
+fn drawn_with(seed: Str) -> List<u8> {
+  Env.arguments = ["--seed", seed]
+  Stdout.out.clear()
+  Stdin.after(1s, "2")
+  Stdin.after(11s, "qq")
+  expect main() == 0
+  copy Stdout.out
+}
+
+test "a seed repeats its game, and another seed gives another" {
+  run_as_written()
+  first = drawn_with("7")
+  expect drawn_with("7") == first
+  expect drawn_with("8") != first
+}

@@ -132,6 +132,16 @@ test "the last stop names the winner, and offers a rematch on new roads" {
   expect screen.trip().leg.route is :orchard and screen.trip().leg.road != first_road
 }
 
+test "the opponent stays the same through a trip and its rematch" {
+  var screen = Screen(each("1", "2", "3", "4"))
+  level = screen.app.game?.rival?.level
+  for _ in 0..3 {
+    screen.drive_to_stop()
+    screen.press("\r")
+    expect screen.app.phase() is :driving and screen.app.game?.rival?.level == level
+  }
+}
+
 test "a terminal that's too small pauses the trip until the player is ready" {
   var screen = Screen()
   screen.wait(3)
