@@ -7,6 +7,9 @@
   is blamed.
 - **What does braking do on a seat that's only contested sideways?** It pitches both children toward
   the gap between the front seats, so it pushes, and excuses, both at once.
+- **Does an exact number count as something that a player can't see (rule 5)?** The computer reads
+  each child's place and puff exactly, where the screen shows a place to a third of a strip and puff to
+  a tenth. Both follow from what has been on the screen, so it's allowed them.
 
 ## Rules that must always hold
 1. A strip of seat is never mine and my sibling's in the same tick.

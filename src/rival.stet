@@ -20,8 +20,8 @@ pub table Level | reaction: Reaction | daydreams: F64 | feints: Bool | reserve: 
   ruthless      | 4                  | 0.03           | true         | 35
 }
 
-// All that the rival decides from, and all of it is on the screen. `coming` is the road that it
-// will be on when its move lands.
+// All that the rival decides from, and all of it is on the screen, though rounded. `coming` is the
+// road that it will be on when its move lands.
 data Sight { cabin: Cabin, gaze: Gaze, coming: Stretch }
 
 pub type Rival {
