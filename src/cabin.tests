@@ -13,6 +13,14 @@ fn crowded() -> Cabin {
   cabin
 }
 
+// Both children are sitting, and one has the whole of the middle seat.
+fn won_by(side: Side) -> Cabin {
+  var cabin = Cabin(), pushes = Pair { left: Push { steps: 0 }, right: Push { steps: 0 } }
+  pushes.of(side).steps = 2400
+  cabin.seat.shift(pushes)
+  cabin
+}
+
 test "a lean into an empty seat wins a strip every five ticks of a sharp bend" {
   var cabin = Cabin()
   cabin.choose(:left, :lean)
@@ -29,6 +37,22 @@ test "a lean pushes back a sibling who sits, but not one who braces" {
     cabin.ride(left_bend, 10)
     expect cabin.seat.reach.left == reach
   }
+}
+
+test "a lean keeps the last strip from a sibling who only sits" {
+  side = each(Side.all)
+  var cabin = won_by(side)
+  cabin.choose(side, :lean)
+  cabin.ride(:braking, 20)
+  expect cabin.territory.of(side) == 16 * 20
+}
+
+test "equal leans move nothing at the end of the seat, and so aren't noticed" {
+  start = won_by(each(Side.all))
+  var cabin = copy start
+  for side in Side.all { cabin.choose(side, :lean) }
+  cabin.ride(:straight, 20, :mirror)
+  expect cabin.blame == Pair { left: 0, right: 0 } and cabin.seat == start.seat
 }
 
 test "children who sit on a straight settle back toward their own seats" {
