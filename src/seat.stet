@@ -45,6 +45,17 @@ pub fn Seat.gap(self) -> Int { seat_width - @reach.left - @reach.right }
 
 // Moves both children at once, so that neither has the advantage of going first.
 pub fn Seat.shift(edit self, pushes: Pair<Push>) {
+  // Anywhere on the seat, a child who pushes as hard as a sibling who isn't anchored keeps their
+  // ground. One who pushes harder, by more than the odd step, wins some if there's any left.
+  claim every side: Side {
+    (own, sibling) = (pushes.of(side), pushes.of(side.other()))
+    (before, after) = ((old @reach).of(side), @reach.of(side))
+    if own.steps > 0 and own.steps >= sibling.steps and not sibling.is_anchored {
+      can_win = own.steps > sibling.steps + 1 and before < seat_width
+      if can_win { after > before } else { after >= before }
+    }
+  }
+
   left = aim(@reach.left, pushes.left)
   right = aim(@reach.right, pushes.right)
   overlap = max(left + right - seat_width, 0)
