@@ -56,17 +56,17 @@ pub fn Seat.shift(edit self, pushes: Pair<Push>) {
     }
   }
 
-  left = aim(@reach.left, pushes.left)
-  right = aim(@reach.right, pushes.right)
+  left = @reach.left + pushes.left.steps
+  right = @reach.right + pushes.right.steps
   overlap = max(left + right - seat_width, 0)
   @reach = Pair {
-    left: left - ground_given(overlap, pushes.left, pushes.right),
-    right: right - ground_given(overlap, pushes.right, pushes.left),
+    left: on_seat(left - ground_given(overlap, pushes.left, pushes.right)),
+    right: on_seat(right - ground_given(overlap, pushes.right, pushes.left)),
   }
 }
 
-// Where a child would end up if they were alone. They stop at either end of the middle seat.
-fn aim(reach: Reach, push: Push) -> Reach { (reach + push.steps).clamp(0, seat_width) }
+// A child stops at either end of the middle seat.
+fn on_seat(steps: Int) -> Reach { steps.clamp(0, seat_width) }
 
 // Half is rounded up for both children, since an odd step can't go to one without favoring a side.
 fn ground_given(overlap: Size, own: Push, sibling: Push) -> Size {
