@@ -120,6 +120,20 @@ test "a topple that nobody sees wins ground, and costs puff" {
   expect cabin.children.left.puff == 90
 }
 
+test "a topple that takes the last of a child's puff leaves them winded" {
+  var cabin = straining(60)
+  cabin.choose(:right, :retreat)
+  cabin.ride(left_bend, 9)
+  expect cabin.children.left.puff == 0
+  for _ in 0..30 {
+    cabin.choose(:left, :lean)
+    expect cabin.children.left.stance == :winded
+    cabin.ride(left_bend, 1)
+  }
+
+  expect cabin.children.left.stance == :sitting
+}
+
 test "a retreat topples nobody if it comes too soon" {
   var cabin = straining(5)
   cabin.choose(:right, :retreat)
