@@ -82,6 +82,12 @@ pub fn Child.urge(self, slide: Slide) -> Int {
 }
 
 pub fn Child.end_tick(edit self, is_against_brace: Bool) {
+  // However a child ran out of puff, they're winded, as soon as their stance has run its course.
+  claim if @puff == 0 { @stance is :winded or (@stance == old @stance and @ticks_left > 0) }
+
+  // Nothing else winds them.
+  claim if @stance is :winded { @puff == 0 or old @stance is :winded }
+
   @strain = if @stance is :leaning and is_against_brace { @strain + 1 } else { 0 }
   @puff = (@puff + Int(@stance.puff)).clamp(0, max_puff)
   if @ticks_left > 0 {
