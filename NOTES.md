@@ -28,7 +28,8 @@
 - Holding still against a bend isn't blamed, though the car would have moved you.
 - A child who sits drifts slowly back toward their own seat, and still slides a little with the car.
 - A child who runs out of puff is winded for 1.5 seconds, and a scolding lasts as long. Keys pressed
-  then, or during a retreat or a topple, are ignored.
+  then, or during a retreat or a topple, are ignored. If a topple takes their last puff, they're winded
+  when it ends. A scolding takes the place of either.
 - A child is off balance after leaning on a brace for 0.3 seconds. A topple that the parent doesn't see
   wins ground, and costs about half of their puff.
 - Later legs have sharper bends, more glances and shorter warnings.

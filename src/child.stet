@@ -83,7 +83,9 @@ pub fn Child.urge(self, slide: Slide) -> Int {
 
 pub fn Child.end_tick(edit self, is_against_brace: Bool) {
   // However a child ran out of puff, they're winded, as soon as their stance has run its course.
-  claim if @puff == 0 { @stance is :winded or (@stance == old @stance and @ticks_left > 0) }
+  claim if @puff == 0 {
+    @stance is :winded or (@stance == old @stance and @ticks_left > 0)
+  }
 
   // Nothing else winds them.
   claim if @stance is :winded { @puff == 0 or old @stance is :winded }
@@ -93,7 +95,7 @@ pub fn Child.end_tick(edit self, is_against_brace: Bool) {
   if @ticks_left > 0 {
     @ticks_left -= 1
     if @ticks_left == 0 { @begin(:sitting) }
-  } else if @puff == 0 {
-    @begin(:winded)
   }
+
+  if @ticks_left == 0 and @puff == 0 { @begin(:winded) }
 }
