@@ -112,6 +112,20 @@ test "a retreat from a brace topples the leaner further than even a hairpin expl
   expect cabin.scoldings(:left) == 1 and cabin.blame.right == 0
 }
 
+// The car alone would have left the child at the edge of their own seat in both ticks.
+test "a cornered child isn't blamed for a slide that there was no room for" {
+  hairpin = Stretch.bend(:left, :hairpin)
+  var cabin = won_by(:left)
+  cabin.choose(:left, :brace)
+  cabin.choose(:right, :lean)
+  cabin.ride(:straight, 6)
+  cabin.choose(:left, :retreat)
+  cabin.ride(hairpin, 2, :mirror)
+  expect cabin.seat.reach.right == 17 and cabin.blame.right == 17
+  cabin.ride(hairpin, 1, :mirror)
+  expect cabin.seat.reach.right == 34 and cabin.blame.right == 17 + 34
+}
+
 test "a topple that nobody sees wins ground, and costs puff" {
   var cabin = straining(6)
   cabin.choose(:right, :retreat)
