@@ -64,12 +64,13 @@ pub fn Cabin.after(self, stretch: Stretch, gaze: Gaze) -> Cabin {
   // Nobody is blamed unless the parent is looking.
   claim if gaze is not :mirror { result.blame == @blame }
 
-  // A child who's seen moving toward their sibling is blamed for the steps beyond the car's own.
+  // A child who's seen moving toward their sibling is blamed for the steps beyond the place on the
+  // seat where the car alone would have left them.
   claim every side: Side {
-    moved = result.seat.reach.of(side) - @seat.reach.of(side)
-    is_noticed = gaze is :mirror and moved > 0 and moved > stretch.slide(side)
-    result.blame.of(side) - @blame.of(side)
-      == if is_noticed { moved - stretch.slide(side) } else { 0 }
+    (start, end) = (@seat.reach.of(side), result.seat.reach.of(side))
+    carried_to = (start + stretch.slide(side)).clamp(0, seat.seat_width)
+    is_noticed = gaze is :mirror and end > start and end > carried_to
+    result.blame.of(side) - @blame.of(side) == if is_noticed { end - carried_to } else { 0 }
   }
 
   // Neither the road nor a sibling can get a child into trouble who isn't leaning, or

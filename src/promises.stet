@@ -35,6 +35,13 @@ pub proof fn a_good_bend_excuses_a_lean(cabin: Cabin, side: Side, stretch: Stret
   claim if cabin.after(stretch, gaze) returns next { next.blame.of(side) == cabin.blame.of(side) }
 }
 
+// No tick blames a child for more steps than they are from their own seat.
+pub proof fn blame_needs_a_trespass(cabin: Cabin, side: Side, stretch: Stretch, gaze: Gaze) {
+  claim if cabin.after(stretch, gaze) returns next {
+    next.blame.of(side) - cabin.blame.of(side) <= next.seat.reach.of(side)
+  }
+}
+
 pub proof fn a_brace_holds(cabin: Cabin, side: Side, stretch: Stretch, gaze: Gaze) {
   require cabin.children.of(side).stance is :bracing
 
