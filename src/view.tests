@@ -43,6 +43,11 @@ test "each child has keys of their own" {
   expect screen.picture().words(23, 40) == "← lean ↓ brace → retreat ↑ sit"
 }
 
+test "Ben can still brace while Ada holds Shift" {
+  shift_down = "\x1b[1;2B"
+  expect stances_after("D{shift_down}") == "leaning bracing"
+}
+
 test "the cushion shows who holds each strip" {
   var screen = Screen()
   screen.press("d{left}")
