@@ -48,6 +48,14 @@ test "Ben can still brace while Ada holds Shift" {
   expect stances_after("D{shift_down}") == "leaning bracing"
 }
 
+// The players share a keyboard, so one's Shift is on the other's keys too.
+test "Shift doesn't change what any key does" (key: Key) {
+  var plain = Screen(), shifted = Screen()
+  plain.session.send_event(:key(key, :plain))
+  shifted.session.send_event(:key(key, :shift))
+  expect shifted.text() == plain.text()
+}
+
 test "the cushion shows who holds each strip" {
   var screen = Screen()
   screen.press("d{left}")
