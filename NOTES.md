@@ -39,6 +39,7 @@
   step that would fill it is a scolding, and it starts again.
 - Equal territory earns neither child the bonus, and equal treats at the end are a tie.
 - The computer always plays Ben, and Ben's keys then do nothing.
+- Shift and Caps Lock change no key, since one player's would act on the other's keys too.
 - Q is next to Ada's keys, so during a trip it pauses, and a second Q quits. Ctrl-C quits at once.
 - A terminal smaller than 80 by 24 pauses the trip.
 - A rematch is on new roads. Nothing is saved between runs.

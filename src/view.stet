@@ -33,7 +33,7 @@ table move_for(key: Key) -> (Side, Move)? {
 // This runs again after every key or timer, so the state changes only inside a handler.
 pub fn show(edit app: App) {
   ui.intercept_keys(event => {
-    :key(key, :plain) = event else return false
+    :key(key, :plain | :shift) = event else return false
     press(edit app, without_caps_lock(key))
     true
   })
