@@ -33,6 +33,12 @@ pub proof fn a_tick_favors_neither_side(a: Cabin, b: Cabin, stretch: Stretch, ga
 
 pub proof fn the_start_favors_neither_side() { claim are_swapped(Cabin(), Cabin()) }
 
+// A road is balanced only as a whole, so the car has to drive every tick of it.
+pub proof fn the_whole_road_is_driven(leg: Leg) {
+  claim leg.is_over() == (leg.tick == leg.road.stretches.size)
+  claim if not leg.is_over() { leg.ahead(0) == leg.road.stretches[leg.tick] }
+}
+
 // A claim can't make a call that edits its argument, so this one is made in code.
 pub fn a_move_favors_neither_side(
   edit a: Cabin,
