@@ -40,11 +40,19 @@ pub type Child {
   // How many ticks in a row they've leaned on a sibling who's braced.
   strain: Size = 0,
 }
+  claim (@ticks_left > 0) == (@stance.ticks > 0)
 
 pub fn Child.new() -> Child { Child {} }
 
 // A move is ignored while a stance runs its course, so a key that repeats gains nothing.
 pub fn Child.choose(edit self, move: Move) {
+  // A child who's free to move always does as they're asked, and any other carries on.
+  claim if old @stance is :sitting | :leaning | :bracing {
+    @stance == move.stance()
+  } else {
+    self == old self
+  }
+
   // Asking for a move neither costs puff nor gives any back.
   claim @puff == old @puff
 
@@ -92,9 +100,10 @@ pub fn Child.end_tick(edit self, is_against_brace: Bool) {
 
   @strain = if @stance is :leaning and is_against_brace { @strain + 1 } else { 0 }
   @puff = (@puff + Int(@stance.puff)).clamp(0, max_puff)
-  if @ticks_left > 0 {
-    @ticks_left -= 1
-    if @ticks_left == 0 { @begin(:sitting) }
+  match @ticks_left {
+    0 => {}
+    1 => @begin(:sitting)
+    else => @ticks_left -= 1
   }
 
   if @ticks_left == 0 and @puff == 0 { @begin(:winded) }
