@@ -17,6 +17,9 @@ pub type Game {
 
 // There's no game while the title is showing.
 pub type App { pub readonly game: Game? = none, rng: Rng }
+  // The computer never takes the player's child.
+  claim if @game?.rival is some(rival) { rival.side is :right }
+
   // Until a game is left or replaced, it's only by a tick or by driving on that anyone gains or
   // loses anything.
   claim every method except [start, leave_game, go_on, advance] {

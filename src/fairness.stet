@@ -5,7 +5,7 @@ import ./child { Move }
 import ./leg { Leg }
 import ./parent { Gaze }
 import ./rival { Rival }
-import ./road { Stretch, sight_ticks }
+import ./road { Stretch }
 import ./sides { Side }
 import ./trip { Trip }
 
@@ -87,13 +87,13 @@ pub proof fn neither_side_moves_first(trip: Trip, left: Move, right: Move) {
 }
 
 // Two legs that a player can't tell apart. The parent's later glances may differ in any way, and so
-// may the road beyond the horizon.
+// may the road beyond the four seconds that the windshield shows.
 spec fn look_alike(a: Leg, b: Leg) -> Bool {
   a.route == b.route
     and a.tick == b.tick
     and a.cabin == b.cabin
     and a.gaze() == b.gaze()
-    and every ticks in 0..=sight_ticks { a.ahead(ticks) == b.ahead(ticks) }
+    and every ticks in 0..=80 { a.ahead(ticks) == b.ahead(ticks) }
 }
 
 // It makes the same move in both, and remembers nothing that would tell them apart later.
