@@ -97,6 +97,7 @@ pub fn App.choose(edit self, side: Side, move: Move) {
 
 pub fn App.advance(edit self) {
   claim if (old self).phase() is not :driving { self == old self }
+  claim if old @game is some(before) and before.is_paused { self == old self }
 
   // The computer is shown the leg as it stands, and gets one move for its own child, as a player's
   // key would. Then the trip goes on by one tick.

@@ -85,6 +85,10 @@ fn press(edit app: App, key: Key) {
       }
   }
 
+  // Off the road, the children's keys do nothing, so mashing them can't skip a stop or end a trip.
+  claim if (old app).phase() is not :driving and move_for(key) is not none { app == old app }
+  claim if move_for(key) is not none { ui.quit never called }
+
   match (app.phase(), key) {
     (:title | :paused | :arrived, :char('q')) => ui.quit()
     (:title, _) => if opponent_for(key) is some(opponent) { app.start(opponent) }
