@@ -53,7 +53,7 @@ test "a rival's move lands a reaction time after it's chosen" {
   expect moves == [some(:sit), none, none, none, some(:lean)]
 }
 
-test "a rival who feints springs the trap only while the parent is looking" {
+test "a rival who feints springs the trap only in a look or its warning" {
   var cabin = Cabin()
   cabin.seat.shift(sides.Pair { left: seat.Push { steps: 1200 }, right: seat.Push { steps: 1200 } })
   cabin.choose(:left, :lean)
@@ -62,6 +62,7 @@ test "a rival who feints springs the trap only while the parent is looking" {
   for _ in 0..6 { cabin = cabin.after(bend, :road) }
 
   expect decide(:sly, :right, Sight { cabin, gaze: :mirror, coming: bend }) == :retreat
+  expect decide(:sly, :right, Sight { cabin, gaze: :lifting, coming: bend }) == :retreat
   expect decide(:sly, :right, Sight { cabin, gaze: :road, coming: bend }) == :brace
   expect decide(:dozy, :right, Sight { cabin, gaze: :mirror, coming: bend }) == :brace
 }
