@@ -78,6 +78,9 @@ pub proof fn a_trip_favors_neither_side(a: Trip, b: Trip, side: Side, move: Move
   }
 
   claim (a.leader() == side) == (b.leader() == side.other())
+
+  // Without this step, the proof takes a much longer search.
+  a_tick_favors_neither_side(a.leg.cabin, b.leg.cabin, a.leg.ahead(0), a.leg.gaze())
 }
 
 // It makes no difference whose key the terminal reports first.
