@@ -1,23 +1,7 @@
 # Notes
 
 ## Open questions
-- **Does moving away from your sibling count as movement that the car didn't cause?** SPEC.md blames
-  the difference between a child's movement and the car's, and it also speaks of shoves. If both
-  directions counted, a child would be blamed for being shoved. So only movement toward the sibling
-  is blamed, and neither a retreat nor a brace against a bend ever is. The alternative is to blame
-  those two as well, since they're the child's own doing.
-- **How far would the car alone move a child?** The excuse is the slide of a loose bag: 30 steps a tick
-  on a sharp bend, where a child who sits goes only 4. The alternative is to excuse just what a sitting
-  child would do. Then no bend would hide a whole lean.
-- **What does braking do on a seat that's only contested sideways?** It pitches both children toward
-  the gap between the front seats, so it pushes, and excuses, both at once.
-- **Does an exact number count as something that a player can't see (rule 5)?** The computer reads
-  each child's place and puff exactly, where the screen shows a place to a third of a strip and puff to
-  a tenth. Both follow from what has been on the screen, so it's allowed them. The alternative is
-  to round what it reads, which took its wins against a scripted player from 67% to 64% of 1,500 trips.
-- **Should the game wait whenever it's out of sight?** The car drives on as soon as the game is brought
-  back from Ctrl-Z. The menus' keys work in a terminal that's too small, so Enter can skip an account or
-  the verdict unseen. The alternative is to come back paused, and to ignore those keys.
+None.
 
 ## Rules that must always hold
 1. A strip of seat is never mine and my sibling's in the same tick.
@@ -28,12 +12,20 @@
    sees nothing that I can't.
 6. At a rest stop I'm credited with every strip that I held, and docked only for my own blame. I never
    owe treats.
+7. The replay shows just what happened, and my incidents add up to exactly my blame and scoldings for
+   that leg.
+8. Looking back changes nothing: not the treats, the later roads and looks, nor the computer's play.
+9. Nothing shows a look that's still to come, to me or to the computer, which is never given the
+   trip's seed.
 
 ## Other rules
 - A child holds the strips of the middle seat that they cover completely, so the strip that the border
   runs through is nobody's.
-- A shove that moves nothing, as against a brace or an equal lean, isn't blamed.
-- Holding still against a bend isn't blamed, though the car would have moved you.
+- Only movement toward the sibling is blamed. So a retreat never is, nor holding still against a bend,
+  nor a shove that moves nothing, as against a brace or an equal lean.
+- The car's excuse is the slide of a loose bag, which is more than a sitting child's. It moves nobody
+  past either end of the middle seat.
+- Braking pushes both children toward the middle, and excuses both.
 - A child who sits drifts slowly back toward their own seat, and still slides a little with the car.
 - A child who runs out of puff is winded for 1.5 seconds, and a scolding lasts as long. Keys pressed
   then, or during a retreat or a topple, are ignored. If a topple takes their last puff, they're winded
@@ -45,10 +37,27 @@
   treats from earlier stops.
 - A bar is empty only at nothing, and full only at the whole. So the blame bar is never seen full: the
   step that would fill it is a scolding, and it starts again.
-- The strips held on average are paid to the nearest whole one, and a half is rounded up.
+- The strips held on average are shown rounded down to a tenth. They're paid to the nearest whole one,
+  and a half is rounded up.
 - Equal territory earns neither child the bonus, and equal treats at the end are a tie.
-- The computer always plays Ben, and Ben's keys then do nothing.
+- The computer always plays Ben, and Ben's keys then do nothing on the road. It may read exact places
+  and puff, which the screen rounds.
 - Shift and Caps Lock change no key, since one player's would act on the other's keys too.
 - Q is next to Ada's keys, so during a trip it pauses, and a second Q quits. Ctrl-C quits at once.
-- A terminal smaller than 80 by 24 pauses the trip.
+- The header offers P only where it pauses: on the road, and at the first two rest stops.
+- A terminal smaller than 80 by 24 pauses the trip, and holds a replay. The menus' keys still work in it.
+- The car drives on as soon as the game is brought back from Ctrl-Z.
+- The mirror is red only during a look, in 16 colors too.
 - A rematch is on new roads. Nothing is saved between runs.
+- R opens "What the parent saw" only at a rest stop or at Grandma's, and not in a pause there. It lists
+  only the leg just driven, and starts on "Whole leg" each time that it's opened.
+- An incident is one child's blamed ticks in one look, and its figures leave out the ticks between them.
+  It says "toppled" if any of them was a topple. Rows go by first blamed tick, with Ada first in a tie.
+- Ticks count from 0, times are rounded down to a tenth of a second, and steps count toward the sibling.
+- An incident is replayed at quarter speed, from 20 ticks before its first blamed tick to 20 after its
+  last, within the leg. The whole leg is replayed at full speed.
+- A replay's frame N is the moment that tick N began, with the moves made for it and the treats that the
+  children had then. Its figures are what that tick did, seen or not.
+- A replay holds on its last frame, where Space starts it again. A step holds it, and stops at its ends.
+- In the list and the replay, Esc or Q goes back one screen, and the list keeps its row through a replay.
+  No key there drives on, pauses or leaves the game, and I, J, K and L do nothing.
