@@ -46,10 +46,22 @@ pub fn App.start(edit self, opponent: Opponent) {
     and game.trip.treats == Pair { left: 0, right: 0 }
     and game.trip.leg.cabin == Cabin()
 
+  // The computer starts with a seed of its own, since the trip's would tell it every look.
+  claim @game?.trip == Trip(next_two(old @rng).0)
+  claim if opponent is :computer(level) {
+    @game?.rival == Rival(level, :right, next_two(old @rng).1)
+  }
+
   trip = Trip(@rng.next())
   rival_seed = @rng.next()
   rival: Rival? = if opponent is :computer(level) { Rival(level, :right, rival_seed) } else { none }
   @game = Game { trip, rival }
+}
+
+// For claims, as `Child.after_move` is.
+fn next_two(rng: Rng) -> (u64, u64) {
+  var next = copy rng
+  (next.next(), next.next())
 }
 
 pub fn App.leave_game(edit self) { @game = none }
