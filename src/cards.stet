@@ -6,6 +6,8 @@ import ./road { Route }
 import ./sides { Pair, Side }
 import ./trip { Trip }
 
+// A row of upholstery is left between a prompt and the children's heads.
+const prompt_row = 12
 const prompt = bold(paint.black, paint.green)
 
 const lessons: [(Str, Str)] = [
@@ -43,7 +45,7 @@ pub fn draw_title(edit frame: Frame) {
 pub fn draw_pause(edit frame: Frame) {
   put_centered(edit frame, 1, "PAUSED", bold(paint.white))
   draw_lessons(edit frame)
-  put_centered(edit frame, 13, " Enter resume    M menu    Q quit ", prompt)
+  put_centered(edit frame, prompt_row, " Enter resume    M menu    Q quit ", prompt)
 }
 
 table stop_after(route: Route) -> Str {
@@ -61,10 +63,10 @@ pub fn draw_rest_stop(edit frame: Frame, trip: Trip, accounts: Pair<Account>) {
   }
 
   if trip.next_route() is some(route) {
-    put_centered(edit frame, 13, " Press Enter to drive on to {route.title} ", prompt)
+    put_centered(edit frame, prompt_row, " Press Enter to drive on to {route.title} ", prompt)
   } else {
     draw_verdict(edit frame, trip.leader())
-    put_centered(edit frame, 13, " Enter rematch    M menu    Q quit ", prompt)
+    put_centered(edit frame, prompt_row, " Enter rematch    M menu    Q quit ", prompt)
   }
 }
 

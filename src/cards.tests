@@ -74,3 +74,12 @@ test "the verdict is a tie when treats are equal, whether or not there are any" 
 
   panic("no trip ended in a tie")
 }
+
+test "a prompt is clear of the seat and the children's heads" {
+  var paused = Screen("4p"), resting = Screen(), arrived = arrival(1, [])
+  resting.drive_to_stop()
+  for picture in [paused.picture(), resting.picture(), arrived.picture()] {
+    expect picture.words(12).contains("Enter")
+    expect picture.rows[13].all(cell => cell.char == ' ' and cell.background == paint.upholstery)
+  }
+}
