@@ -59,7 +59,7 @@ pub fn draw_rest_stop(edit frame: Frame, trip: Trip, accounts: Pair<Account>) {
   for side in Side.all {
     column = if side is :left { 6 } else { 46 }
     frame.put(column, 2, name_of(side), bold(color_of(side)))
-    draw_account(edit frame, column, accounts.of(side))
+    draw_account(edit frame, column, accounts.of(side), trip.leg.tick)
   }
 
   if trip.next_route() is some(route) {
@@ -70,10 +70,15 @@ pub fn draw_rest_stop(edit frame: Frame, trip: Trip, accounts: Pair<Account>) {
   }
 }
 
-fn draw_account(edit frame: Frame, column: Int, account: Account) {
+fn draw_account(edit frame: Frame, column: Int, account: Account, ticks: Size) {
   lines = [
     ("treats so far", "{account.brought}", paint.gray),
-    ("territory {account.territory.with_commas()}", "+{account.earned}", paint.white),
+    ("territory {account.territory.with_commas()}", "", paint.gray),
+    (
+      "{paint.in_tenths(account.territory, ticks)} strips on average",
+      "+{account.earned}",
+      paint.white,
+    ),
     (
       "holding the most",
       "+{account.bonus}",
@@ -94,7 +99,7 @@ fn draw_account(edit frame: Frame, column: Int, account: Account) {
   for treat in 0..account.kept {
     frame.put(
       column + treat % 28,
-      8 + treat / 28,
+      9 + treat / 28,
       "●",
       ink(:numbered(candy_colors[treat % candy_colors.size])),
     )

@@ -15,17 +15,19 @@ test "each account is under its own child's name, and adds up to the treats that
     for (side, name, column) in [(Side.left, "Ada", 6), (Side.right, "Ben", 46)] {
       account = accounts.of(side)
       scoldings = trip.leg.cabin.blame.of(side) / 100
-      expect picture.card(side, 2, 6) == [
+      tenths = 10 * trip.leg.cabin.territory.of(side) / trip.leg.road.length()
+      expect picture.card(side, 2, 7) == [
         name,
         "treats so far {account.brought}",
-        "territory {trip.leg.cabin.territory.of(side).with_commas()} +{account.earned}",
+        "territory {trip.leg.cabin.territory.of(side).with_commas()}",
+        "{tenths / 10}.{tenths % 10} strips on average +{account.earned}",
         "holding the most +{account.bonus}",
         "{scoldings} scolding{if scoldings == 1 { "" } else { "s" }} -{account.docked}",
         "treats {trip.treats.of(side)}",
       ]
 
       expect hue_of(picture.rows[2][column].color) == hue_for(side)
-      expect picture.card(side, 8, 3).join("") == "●".repeat(trip.treats.of(side))
+      expect picture.card(side, 9, 2).join("") == "●".repeat(trip.treats.of(side))
     }
 
     if not trip.is_over() { expect picture.words(11) == "" }
@@ -33,6 +35,14 @@ test "each account is under its own child's name, and adds up to the treats that
   })
 
   expect stops == 3
+}
+
+test "the strips held on average are rounded down to a tenth" {
+  var screen = Screen(seed: 21)
+  screen.drive_to_stop()
+  picture = screen.picture()
+  expect picture.card(:left, 4, 2) == ["territory 73", "0.0 strips on average +0"]
+  expect picture.card(:right, 4, 2) == ["territory 250", "0.3 strips on average +0"]
 }
 
 // The sneaks lean whenever the parent is watching the road, and anyone else keeps retreating.

@@ -39,6 +39,13 @@ pub fn put_centered(edit frame: Frame, row: Int, text: Str, style: Style) {
   frame.put((frame.columns - text.char_count()) / 2, row, text, style)
 }
 
+// A fraction, rounded down to a tenth.
+pub fn in_tenths(amount: Size, divisor: Size) -> Text {
+  require divisor > 0
+
+  "{amount / divisor}.{amount * 10 / divisor % 10}"
+}
+
 // How many of a bar's cells are filled.
 fn filled_cells(amount: Size, whole: Size, width: Size) -> Size {
   require amount <= whole and whole > 0 and width >= 2
