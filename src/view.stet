@@ -110,6 +110,7 @@ fn picture(app: App) -> Frame {
     cards.draw_title(edit frame)
   }
 
+  if app.phase() is :driving | :resting { frame.put(71, 0, "P pause", ink(paint.gray)) }
   draw_keys(edit frame, app.game?.rival)
   frame
 }
@@ -137,7 +138,6 @@ fn draw_header(edit frame: Frame, trip: Trip) {
   frame.put(2, 0, "{Int(leg.route) + 1}/{Route.all.size} {leg.route.title}", ink(paint.white))
   paint.put_bar(edit frame, 22, 0, 36, (leg.tick, leg.road.length()), paint.gray)
   frame.put(59, 0, "stop", ink(paint.gray))
-  frame.put(71, 0, "P pause", ink(paint.gray))
 }
 
 fn draw_keys(edit frame: Frame, computer: Rival?) {

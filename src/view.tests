@@ -114,6 +114,28 @@ test "nothing happens in a pause" {
   expect screen.trip().leg.tick == 6
 }
 
+// Checks that the header offers P if it pauses, and only then.
+fn Screen.offers_pause(edit self) -> Bool {
+  var pressed = copy @app
+  press(edit pressed, :char('p'))
+  is_offered = @picture().words(0).contains("P pause")
+  expect is_offered == (@app.phase() is not :paused and pressed.phase() is :paused)
+  is_offered
+}
+
+test "the header offers P just where it pauses" {
+  var screen = Screen("")
+  expect not screen.offers_pause()
+  screen.press("4p")
+  expect not screen.offers_pause()
+  for route in Route.all {
+    screen.press("\r")
+    expect screen.offers_pause()
+    screen.drive_to_stop()
+    expect screen.offers_pause() == (route is not :pass)
+  }
+}
+
 test "a stray Q or M doesn't end a trip" {
   expect not Screen("4q").session.has_quit() and Screen("4qq").session.has_quit()
   expect Screen("4m").app.phase() is :driving and Screen("4pm").app.phase() is :title
