@@ -27,7 +27,9 @@ const scoldings: [Str] = [
 pub fn draw(edit frame: Frame, gaze: Gaze, cabin: Cabin) {
   look = look_of(gaze)
   rim = bold(paint.black, look.rim)
-  glass = bold(paint.black, paint.skin)
+
+  // A terminal with 16 colors shows skin as red, which has to mean a look.
+  glass = bold(paint.black, if gaze is :mirror { paint.skin } else { paint.white })
   for row, line in [look.brows, look.eyes] {
     put_centered(edit frame, top_row + row, " ".repeat(inner_columns + 4), rim)
     put_centered(edit frame, top_row + row, " ".repeat(inner_columns), glass)

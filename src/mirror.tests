@@ -1,4 +1,5 @@
 // These tests read the mirror off the screen, and compare it with where the parent is looking.
+import extra/tui
 import ./screen { Hue, Picture, Screen, hue_of, watch_a_trip }
 
 table due_sign(gaze: Gaze) -> (Str, Hue) {
@@ -54,4 +55,15 @@ test "the parent names just the children who are being scolded" {
   })
 
   expect named.size == 4
+}
+
+test "in 16 colors, the mirror's glass and rim are red only in a look" {
+  gaze = each(Gaze.all)
+  var frame = Frame.new((80, 24))
+  draw(edit frame, gaze, Cabin())
+  for run in frame.runs()[1..4].flat_map(runs => copy runs) {
+    if run.style.background is :usual { continue }
+    codes = tui.format_runs([run], :ansi16)
+    expect (codes.contains(";41m") or codes.contains(";101m")) == (gaze is :mirror)
+  }
 }
