@@ -24,3 +24,12 @@ test "a seed gives the same trip and rematch as it always has" {
   expect app.sit_out_trip() == [(821, 261, 6808), (863, 271, 9833), (1082, 442, 13863)]
   expect app.sit_out_trip() == [(796, 258, 10138), (921, 331, 11065), (1066, 437, 11620)]
 }
+
+test "a tick is recorded with the computer's move for it" {
+  var app = App(21)
+  app.start(:computer(:ruthless))
+  for _ in 0..5 { app.advance() }
+  past = app.game?.trip.leg.past else panic("there's no game")
+  expect past.map(driven => (driven.cabin.children.right.stance, driven.figures.right.moved))
+    == [(:sitting, 0), (:sitting, 0), (:sitting, 0), (:sitting, 0), (:leaning, 10)]
+}

@@ -116,9 +116,7 @@ fn Cabin.finish_tick(edit self, side: Side, before: Cabin, stretch: Stretch, gaz
   if before.children.of(side).is_off_balance() and sibling.stance is :retreating { child.topple() }
   @territory.of(side) += @seat.strips_held(side)
 
-  // The car can't throw a child further back than their own seat.
-  start = before.seat.reach.of(side)
-  slide = max(stretch.slide(side), -start)
-  @blame.of(side) += parent.blame(@seat.reach.of(side) - start, slide, gaze)
+  moved = @seat.reach.of(side) - before.seat.reach.of(side)
+  @blame.of(side) += parent.blame(moved, before.seat.slide_within(side, stretch.slide(side)), gaze)
   if @scoldings(side) > before.scoldings(side) { @children.of(side).scold() }
 }

@@ -3,6 +3,7 @@ import random { Rng }
 import ./cabin { Cabin }
 import ./child { Move }
 import ./parent { Gaze, Glances }
+import ./past { PastTick }
 import ./road { Road, Route, Stretch }
 import ./sides { Side }
 
@@ -13,9 +14,20 @@ pub type Leg {
   glances: Glances,  // This is private, so that nobody can see a look coming before its warning.
   pub readonly tick: Size = 0,
   pub readonly cabin: Cabin = Cabin(),
+  pub readonly past: List<PastTick> = [],
 }
   // Only a tick can move a child, or change their territory or blame.
   claim every method except [advance] { @tick == old @tick and @cabin.has_standings_of(old @cabin) }
+
+  // The record has each tick that's been driven, and none that's still to come.
+  claim @past.size == @tick
+  claim every method except [advance] { @past == old @past }
+
+  // It accounts for all of each child's blame and scoldings.
+  claim every side: Side {
+    @past.sum(driven => driven.figures.of(side).blame) == @cabin.blame.of(side)
+      and @past.sum(driven => driven.figures.of(side).scoldings) == @cabin.blame.of(side) / 100
+  }
 
   // Nothing that a child does can change the road, or when the parent looks.
   claim every method {
@@ -76,7 +88,13 @@ pub fn Leg.advance(edit self) {
   // Blame follows the same gaze that the mirror shows.
   claim if (old self).gaze() is not :mirror { @cabin.blame == old @cabin.blame }
 
-  @cabin = @cabin.after(@ahead(0), @gaze())
+  // The tick is recorded just as it was played, and the earlier ones stay as they were.
+  claim @past == old @past + [PastTick(old @cabin, (old self).ahead(0), (old self).gaze(), @cabin)]
+
+  (stretch, gaze) = (@ahead(0), @gaze())
+  next = @cabin.after(stretch, gaze)
+  @past.push(PastTick(@cabin, stretch, gaze, next))
+  @cabin = next
   @tick += 1
 }
 

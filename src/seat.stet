@@ -1,4 +1,5 @@
 // The middle seat, which is marked off in strips, and how much of it each child covers.
+import ./road { Slide }
 import ./sides { Pair, Side }
 
 pub const strip_count = 16
@@ -42,6 +43,11 @@ pub proof fn no_strip_is_shared(seat: Seat, strip: Strip) {
 
 // The steps between the children.
 pub fn Seat.gap(self) -> Int { seat_width - @reach.left - @reach.right }
+
+// How far a slide would take a child with nobody in the way, stopping at either end of the seat.
+pub fn Seat.slide_within(self, side: Side, slide: Slide) -> Slide {
+  on_seat(@reach.of(side) + slide) - @reach.of(side)
+}
 
 // Moves both children at once, so that neither has the advantage of going first.
 pub fn Seat.shift(edit self, pushes: Pair<Push>) {
