@@ -10,6 +10,15 @@ import ./seat
 pub data Figures { moved: Int, car: Int, blame: Size, scoldings: Size }
   where blame > 0 or scoldings == 0
 
+pub fn Figures.plus(self, other: Figures) -> Figures {
+  Figures {
+    moved: @moved + other.moved,
+    car: @car + other.car,
+    blame: @blame + other.blame,
+    scoldings: @scoldings + other.scoldings,
+  }
+}
+
 // `cabin` is as the tick began, with the moves that were made for it.
 pub data PastTick { cabin: Cabin, stretch: Stretch, gaze: Gaze, figures: Pair<Figures> }
 

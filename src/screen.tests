@@ -25,6 +25,53 @@ pub fn Screen.drive_to_stop(edit self) {
   while @app.phase() is :driving { @app.advance() }
 }
 
+// Scripts for the first leg of seed 21. Each gives keys, and the tick that they act in.
+pub const lean_in_a_look: [(Size, Str)] = [(51, "d")]
+
+pub const three_leans: [(Size, Str)] = [
+  (201, "jd"),
+  (204, "wi"),
+  (210, "d"),
+  (213, "w"),
+  (454, "d"),
+]
+
+pub const ben_topples: [(Size, Str)] = [
+  (222, "d"),
+  (276, "w"),
+  (388, "d"),
+  (440, "w"),
+  (475, "j"),
+  (490, "s"),
+  (500, "a"),
+  (527, "i"),
+]
+
+pub const ada_topples: [(Size, Str)] = [
+  (133, "j"),
+  (200, "i"),
+  (222, "d"),
+  (276, "w"),
+  (280, "d"),
+  (312, "k"),
+  (325, "l"),
+]
+
+pub fn Screen.drive_by_script(edit self, script: [(Size, Str)]) {
+  for (tick, keys) in script {
+    for _ in @trip().leg.tick..tick { @app.advance() }
+    @press(keys)
+  }
+
+  @drive_to_stop()
+}
+
+pub fn Screen.at_first_stop(script: [(Size, Str)]) -> Screen {
+  var screen = Screen(seed: 21)
+  screen.drive_by_script(script)
+  screen
+}
+
 fn Screen.frame(edit self) -> Frame {
   edit app = @app
   @session.render((edit provider) => with ui.View = edit provider { view.show(edit app) })
