@@ -2,6 +2,7 @@
 import random { Rng }
 import ./cabin { Cabin }
 import ./child { Move }
+import ./review { Control, Review }
 import ./rival { Level, Rival }
 import ./sides { Pair, Side }
 import ./trip { Trip }
@@ -13,6 +14,8 @@ pub type Game {
   pub readonly trip: Trip,
   pub readonly rival: Rival?,
   pub readonly is_paused: Bool = false,
+  // It's there while the players are going over the leg that they've just driven.
+  pub readonly review: Review? = none,
 }
 
 // There's no game while the title is showing.
@@ -28,13 +31,14 @@ pub type App { pub readonly game: Game? = none, rng: Rng }
     }
   }
 
-pub type Phase = title | driving | paused | resting | arrived
+pub type Phase = title | driving | paused | resting | arrived | reviewing
 
 pub fn App.new(seed: Int) -> App { App { rng: random.new(seed) } }
 
 pub fn App.phase(self) -> Phase {
   game = @game else return :title
   if game.is_paused { return :paused }
+  if game.review is not none { return :reviewing }
   if game.trip.is_over() { return :arrived }
   if game.trip.stop is none { :driving } else { :resting }
 }
@@ -79,7 +83,7 @@ pub fn App.go_on(edit self) {
       :paused => game == Game { ..before, is_paused: false }
       :resting => game.trip.treats == before.trip.treats and game.trip.leg.cabin == Cabin()
       :arrived => game.trip.treats == Pair { left: 0, right: 0 } and game.trip.leg.cabin == Cabin()
-      :title | :driving => game == before
+      :title | :driving | :reviewing => game == before
     }
   }
 
@@ -89,8 +93,23 @@ pub fn App.go_on(edit self) {
     :paused => game.is_paused = false
     :resting => game.trip.drive_on()
     :arrived => @start(if game.rival is some(rival) { :computer(rival.level) } else { :friend })
-    :title | :driving => {}
+    :title | :driving | :reviewing => {}
   }
+}
+
+// Opens the list of what the parent saw, if the car is at a stop.
+pub fn App.look_back(edit self) {
+  if @phase() is :resting | :arrived and edit @game is some(game) {
+    game.review = Review(game.trip.leg)
+  }
+}
+
+pub fn App.steer_review(edit self, control: Control) {
+  if edit @game is some(game) and edit game.review is some(review) { review.steer(control) }
+}
+
+pub fn App.go_back(edit self) {
+  if edit @game is some(game) { game.review = none }
 }
 
 // A player can't move the computer's child.

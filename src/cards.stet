@@ -8,7 +8,10 @@ import ./trip { Trip }
 
 // A row of upholstery is left between a prompt and the children's heads.
 const prompt_row = 12
-const prompt = bold(paint.black, paint.green)
+
+pub fn draw_prompt(edit frame: Frame, words: Str) {
+  put_centered(edit frame, prompt_row, " {words} ", bold(paint.black, paint.green))
+}
 
 const lessons: [(Str, Str)] = [
   ("LEAN", "on a bend of your color, or as the car brakes. That adds force,"),
@@ -45,7 +48,7 @@ pub fn draw_title(edit frame: Frame) {
 pub fn draw_pause(edit frame: Frame) {
   put_centered(edit frame, 1, "PAUSED", bold(paint.white))
   draw_lessons(edit frame)
-  put_centered(edit frame, prompt_row, " Enter resume    M menu    Q quit ", prompt)
+  draw_prompt(edit frame, "Enter resume    M menu    Q quit")
 }
 
 table stop_after(route: Route) -> Str {
@@ -63,10 +66,13 @@ pub fn draw_rest_stop(edit frame: Frame, trip: Trip, accounts: Pair<Account>) {
   }
 
   if trip.next_route() is some(route) {
-    put_centered(edit frame, prompt_row, " Press Enter to drive on to {route.title} ", prompt)
+    draw_prompt(
+      edit frame,
+      "Press Enter to drive on to {route.title}, or R for what the parent saw",
+    )
   } else {
     draw_verdict(edit frame, trip.leader())
-    put_centered(edit frame, prompt_row, " Enter rematch    M menu    Q quit ", prompt)
+    draw_prompt(edit frame, "Enter rematch    R what the parent saw    M menu    Q quit")
   }
 }
 

@@ -1,5 +1,5 @@
 // These tests read a rest stop's card off the screen, and compare it with the trip's accounts.
-import ./screen { Picture, Screen, hue_for, hue_of, watch_a_trip }
+import ./screen { Picture, Screen, ada_topples, ben_topples, hue_for, hue_of, watch_a_trip }
 
 // The card's lines on one child's half of the screen.
 fn Picture.card(self, side: Side, top: Size, count: Size) -> List<Text> {
@@ -43,6 +43,13 @@ test "the strips held on average are rounded down to a tenth" {
   picture = screen.picture()
   expect picture.card(:left, 4, 2) == ["territory 73", "0.0 strips on average +0"]
   expect picture.card(:right, 4, 2) == ["territory 250", "0.3 strips on average +0"]
+}
+
+test "the strips held on average explain the treats that were earned" {
+  var screen = Screen.at_first_stop(ben_topples)
+  expect screen.picture().card(:left, 4, 2) == ["territory 4,381", "5.3 strips on average +5"]
+  expect screen.picture().card(:right, 4, 2) == ["territory 1,869", "2.2 strips on average +2"]
+  expect Screen.at_first_stop(ada_topples).trip().treats == Pair { left: 4, right: 1 }
 }
 
 // The sneaks lean whenever the parent is watching the road, and anyone else keeps retreating.

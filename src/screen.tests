@@ -8,6 +8,12 @@ import ./sides { Side }
 import ./trip { Trip }
 import ./view
 
+pub const up = "\x1b[A"
+pub const down = "\x1b[B"
+pub const right = "\x1b[C"
+pub const left = "\x1b[D"
+pub const escape = "\x1b"
+
 // The game on a terminal of its own.
 pub data Screen { app: App, session: ui.Session }
 

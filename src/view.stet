@@ -8,6 +8,8 @@ import ./cards
 import ./child { Move }
 import ./mirror
 import ./paint { color_of, ink, screen_columns, screen_rows }
+import ./review { Control }
+import ./review_screens
 import ./rival { Rival }
 import ./road { Route, ticks_per_second }
 import ./sides { Side }
@@ -73,6 +75,12 @@ table opponent_for(key: Key) -> Opponent? {
   else       => none
 }
 
+table control_for(key: Key) -> Control? {
+  :up or :char('w')   => :up
+  :down or :char('s') => :down
+  else                => none
+}
+
 // Q is beside the left child's keys, so during a trip it only pauses, and a second press quits.
 fn press(edit app: App, key: Key) {
   // On the road, a child's key makes that child's move, and any other key leaves the trip alone.
@@ -85,13 +93,20 @@ fn press(edit app: App, key: Key) {
       }
   }
 
-  // Off the road, the children's keys do nothing, so mashing them can't skip a stop or end a trip.
-  claim if (old app).phase() is not :driving and move_for(key) is not none { app == old app }
+  // Off the road, the children's keys do nothing but steer a review that's open, so mashing them
+  // can't skip a stop or end a trip.
+  claim if (old app).phase() is not :driving | :reviewing and move_for(key) is not none {
+    app == old app
+  }
+
   claim if move_for(key) is not none { ui.quit never called }
 
   match (app.phase(), key) {
     (:title | :paused | :arrived, :char('q')) => ui.quit()
     (:title, _) => if opponent_for(key) is some(opponent) { app.start(opponent) }
+    (:reviewing, :char('q') | :escape) => app.go_back()
+    (:reviewing, _) => if control_for(key) is some(control) { app.steer_review(control) }
+    (:resting | :arrived, :char('r')) => app.look_back()
     (:driving | :resting, :char('p' | 'q') | :escape) => app.pause()
     (:driving, _) => if move_for(key) is some((side, move)) { app.choose(side, move) }
     (:paused, :char('p') | :escape) | (_, :enter) => app.go_on()
@@ -111,7 +126,7 @@ fn picture(app: App) -> Frame {
   }
 
   if app.phase() is :driving | :resting { frame.put(71, 0, "P pause", ink(paint.gray)) }
-  draw_keys(edit frame, app.game?.rival)
+  if app.phase() is not :reviewing { draw_keys(edit frame, app.game?.rival) }
   frame
 }
 
@@ -125,6 +140,8 @@ fn draw_game(edit frame: Frame, game: Game) {
 
   if game.is_paused {
     cards.draw_pause(edit frame)
+  } else if game.review is some(review) {
+    review_screens.draw_list(edit frame, review)
   } else if game.trip.stop is some(accounts) {
     cards.draw_rest_stop(edit frame, game.trip, accounts)
   } else {

@@ -1,9 +1,4 @@
-import ./screen { Screen }
-
-const up = "\x1b[A"
-const down = "\x1b[B"
-const right = "\x1b[C"
-const left = "\x1b[D"
+import ./screen { Screen, down, left, right, up }
 
 test "the first bend is announced, and painted on the road, before the car reaches it" {
   var screen = Screen()
@@ -133,6 +128,9 @@ test "the header offers P just where it pauses" {
     expect screen.offers_pause()
     screen.drive_to_stop()
     expect screen.offers_pause() == (route is not :pass)
+    screen.press("r")
+    expect not screen.offers_pause()
+    screen.press("q")
   }
 }
 

@@ -140,7 +140,7 @@ fn draw_dashboard(edit frame: Frame, leg: Leg) {
   }
 }
 
-fn describe(stretch: Stretch) -> Text {
+pub fn describe(stretch: Stretch) -> Text {
   match stretch {
     :straight => "straight"
     :bend(turn, sharpness) => "{sharpness.name} {turn.name}"
