@@ -108,8 +108,14 @@ pub fn App.steer_review(edit self, control: Control) {
   if edit @game is some(game) and edit game.review is some(review) { review.steer(control) }
 }
 
+// Goes from a replay to the list, or from the list to the stop.
 pub fn App.go_back(edit self) {
-  if edit @game is some(game) { game.review = none }
+  edit game = @game else return
+  if edit game.review is some(review) and review.replay is not none {
+    review.close_replay()
+  } else {
+    game.review = none
+  }
 }
 
 // A player can't move the computer's child.

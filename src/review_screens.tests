@@ -1,5 +1,7 @@
-// These tests open the list with a player's keys, and read it off the screen.
-import ./screen { Screen, ada_topples, ben_topples, down, escape, lean_in_a_look, three_leans, up }
+// These tests open the list and its replays with a player's keys, and read them off the screen.
+import ./screen {
+  Screen, ada_topples, ben_topples, down, escape, lean_in_a_look, left, right, three_leans, up,
+}
 import ./past
 import ./child
 import ./sides
@@ -106,4 +108,118 @@ test "R does nothing on the title, on the road or in a pause, even at a stop" {
     expect screen.app.phase() == phase and screen.picture() == before
     expect screen.app.game?.review is none
   }
+}
+
+// A replay's time, frame and pace.
+fn Screen.status(edit self) -> Text {
+  picture = @picture()
+  expect picture.words(1, 0, 22) == "REPLAY"
+  "{picture.words(2, 0, 22)}, {picture.words(3, 0, 22)}"
+}
+
+fn Screen.figures(edit self) -> (Text, Text) {
+  picture = @picture()
+  (picture.words(23, 0, 40), picture.words(23, 40))
+}
+
+// Starts the replay of a script's first incident.
+fn replaying(script: [(Size, Str)]) -> Screen {
+  var screen = Screen.at_first_stop(script)
+  screen.press("r{down}\r")
+  screen
+}
+
+test "the whole leg plays at 20 frames a second, holds at its end, and leaves the stop as it was" {
+  var screen = Screen.at_first_stop([])
+  stop = screen.picture()
+  screen.press("r\r")
+  expect screen.status() == "0.0 s, frame 0, full speed"
+  screen.wait(819)
+  expect screen.status() == "40.9 s, frame 819, full speed"
+  screen.wait(10)
+  expect screen.status() == "41.0 s, frame 820, held"
+  screen.press(escape)
+  screen.press(escape)
+  expect screen.picture() == stop
+}
+
+test "an incident plays at 5 frames a second, and Space holds, resumes and restarts it" {
+  var screen = replaying(lean_in_a_look)
+  screen.wait(3)
+  expect screen.status() == "1.5 s, frame 31, 1/4 speed"
+  screen.wait(17)
+  screen.press(" ")
+  screen.wait(20)
+  expect screen.status() == "1.8 s, frame 36, held"
+  expect screen.picture().words(1, 58) == "Space resume"
+  screen.press(" ")
+  screen.wait(179)
+  expect screen.status() == "4.0 s, frame 80, 1/4 speed"
+  screen.wait(20)
+  expect screen.status() == "4.0 s, frame 81, held"
+  screen.press(" ")
+  screen.wait(4)
+  expect screen.status() == "1.6 s, frame 32, 1/4 speed"
+  expect [1, 2, 3].map(row => screen.picture().words(row, 58))
+    == ["Space hold", "←→, A D step", "Esc, Q back"]
+}
+
+test "a step holds the replay, and stops at its ends" {
+  (back, on) = each((left, right), ("a", "d"), ("A", "D"))
+  var screen = replaying(three_leans)
+  screen.press(back)
+  screen.wait(8)
+  expect screen.status() == "9.0 s, frame 181, held"
+  screen.press(" {on}")
+  expect screen.status() == "9.1 s, frame 182, held"
+  screen.press(on.repeat(60))
+  expect screen.status() == "11.6 s, frame 232, held"
+  screen.press(back)
+  expect screen.status() == "11.5 s, frame 231, held"
+}
+
+test "a frame shows the tick as it began, and what it did" {
+  var screen = replaying(lean_in_a_look)
+  screen.press("d".repeat(20))
+  picture = screen.picture()
+  expect screen.status() == "2.5 s, frame 51, held" and picture.words(3, 28, 52) == "WATCHING"
+  expect picture.words(20, 0, 40) == "Ada leaning treats 0"
+  expect picture.words(22, 0, 40) == "blame ────────── scoldings 0"
+  expect screen.figures().0 == "moved 10, car 0, blame 10"
+
+  screen.press("d".repeat(9))
+  expect screen.picture().words(12, 0, 40) == "now gentle left ▶"
+  expect screen.figures() == ("moved 20, car 15, blame 5", "moved 0, car 0, blame 0")
+
+  screen.press("dd")
+  expect screen.picture().words(20, 0, 40) == "Ada scolded treats 0"
+  expect screen.figures().0 == "moved -12, car 15, blame 0"
+}
+
+test "a frame's figures are there after the look is over, but with no blame" {
+  var screen = replaying(ben_topples)
+  screen.press("d".repeat(21))
+  expect screen.status() == "25.1 s, frame 502, held"
+  expect screen.figures().1 == "moved 65, car 30, blame 35"
+  screen.press("d")
+  expect screen.picture().words(3, 28, 52) == "eyes on the road"
+  expect screen.figures().1 == "moved 65, car 30, blame 0"
+}
+
+test "a terminal that's too small holds the replay until Space, however briefly it shrank" {
+  var screen = replaying(lean_in_a_look)
+  screen.wait(36)
+  screen.resize((70, 20))
+  screen.wait(each(0, 200))
+  screen.press(each("", " "))
+  screen.resize((80, 24))
+  screen.wait(20)
+  expect screen.status() == "2.0 s, frame 40, held"
+  screen.press(" ")
+  screen.wait(4)
+  expect screen.status() == "2.0 s, frame 41, 1/4 speed"
+  screen.press("q")
+  expect screen.chosen().starts_with("> 2.5 s")
+  screen.press("q")
+  expect screen.text().contains("THE FARM STAND")
 }

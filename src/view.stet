@@ -6,13 +6,15 @@ import ./back_seat
 import ./cabin { Cabin }
 import ./cards
 import ./child { Move }
+import ./leg { Leg }
 import ./mirror
 import ./paint { color_of, ink, screen_columns, screen_rows }
+import ./replay { Replay }
 import ./review { Control }
 import ./review_screens
 import ./rival { Rival }
 import ./road { Route, ticks_per_second }
-import ./sides { Side }
+import ./sides { Pair, Side }
 import ./trip { Trip }
 import ./windshield
 
@@ -48,6 +50,15 @@ pub fn show(edit app: App) {
       if fits { app.advance() } else { app.pause() }
     }
 
+    // Holding a replay again changes nothing, so that needn't wait for a handler.
+    if app.game?.review?.replay is some(replay) and not replay.is_held {
+      if not fits {
+        app.steer_review(:hold)
+      } else if ui.every("frame", tick_time * replay.slowdown) {
+        app.steer_review(:advance)
+      }
+    }
+
     if fits {
       ui.canvas((edit frame) => draw_centered(edit frame, picture(app)))
     } else {
@@ -76,9 +87,13 @@ table opponent_for(key: Key) -> Opponent? {
 }
 
 table control_for(key: Key) -> Control? {
-  :up or :char('w')   => :up
-  :down or :char('s') => :down
-  else                => none
+  :up or :char('w')    => :up
+  :down or :char('s')  => :down
+  :enter               => :play
+  :char(' ')           => :hold_or_resume
+  :left or :char('a')  => :step_back
+  :right or :char('d') => :step_on
+  else                 => none
 }
 
 // Q is beside the left child's keys, so during a trip it only pauses, and a second press quits.
@@ -131,13 +146,11 @@ fn picture(app: App) -> Frame {
 }
 
 fn draw_game(edit frame: Frame, game: Game) {
-  leg = game.trip.leg
-  draw_header(edit frame, game.trip)
-  back_seat.draw(edit frame, leg.cabin)
-  for side in Side.all {
-    back_seat.draw_gauges(edit frame, side, leg.cabin, game.trip.treats.of(side))
-  }
+  if game.review?.replay is some(replay) { return draw_replay(edit frame, game.trip, replay) }
 
+  leg = game.trip.leg
+  draw_header(edit frame, leg, leg.tick)
+  draw_cabin(edit frame, leg.cabin, game.trip.treats)
   if game.is_paused {
     cards.draw_pause(edit frame)
   } else if game.review is some(review) {
@@ -145,15 +158,36 @@ fn draw_game(edit frame: Frame, game: Game) {
   } else if game.trip.stop is some(accounts) {
     cards.draw_rest_stop(edit frame, game.trip, accounts)
   } else {
-    windshield.draw(edit frame, leg)
+    windshield.draw(edit frame, leg, leg.tick)
     mirror.draw(edit frame, leg.gaze(), leg.cabin)
   }
 }
 
-fn draw_header(edit frame: Frame, trip: Trip) {
-  leg = trip.leg
+// The stop has been paid by now, so the gauges show the treats that were brought to it.
+fn draw_replay(edit frame: Frame, trip: Trip, replay: Replay) {
+  accounts = trip.stop else panic("a leg is only replayed at its stop")
+  driven = trip.leg.past[replay.frame]
+  draw_header(edit frame, trip.leg, replay.frame)
+  draw_cabin(edit frame, driven.cabin, Pair {
+    left: accounts.left.brought,
+    right: accounts.right.brought,
+  })
+
+  windshield.draw(edit frame, trip.leg, replay.frame)
+  mirror.draw(edit frame, driven.gaze, driven.cabin)
+  review_screens.mark_replay(edit frame, replay, driven.figures)
+}
+
+fn draw_cabin(edit frame: Frame, cabin: Cabin, treats: Pair<Size>) {
+  back_seat.draw(edit frame, cabin)
+  for side in Side.all {
+    back_seat.draw_gauges(edit frame, side, cabin, treats.of(side))
+  }
+}
+
+fn draw_header(edit frame: Frame, leg: Leg, tick: Size) {
   frame.put(2, 0, "{Int(leg.route) + 1}/{Route.all.size} {leg.route.title}", ink(paint.white))
-  paint.put_bar(edit frame, 22, 0, 36, (leg.tick, leg.road.length()), paint.gray)
+  paint.put_bar(edit frame, 22, 0, 36, (tick, leg.road.length()), paint.gray)
   frame.put(59, 0, "stop", ink(paint.gray))
 }
 

@@ -3,7 +3,7 @@
 import extra/tui { Color, Frame }
 import ./leg { Leg }
 import ./paint { bold, color_of, ink, screen_columns }
-import ./road { Route, Stretch, sight_ticks, ticks_per_second }
+import ./road { Road, Route, Stretch, sight_ticks, ticks_per_second }
 
 const top_row = 1
 const dashboard_row = 12
@@ -44,9 +44,10 @@ table arrows_of(stretch: Stretch) -> Str {
 // Where the road crosses one line of pixels, in columns.
 data Crossing { stretch: Stretch, center: F64, half_width: F64, is_light: Bool }
 
-pub fn draw(edit frame: Frame, leg: Leg) {
+// Draws the view from where the car was as this tick began.
+pub fn draw(edit frame: Frame, leg: Leg, tick: Size) {
   scenery = scenery_of(leg.route)
-  heading = leg.road.stretches[..leg.tick].sum(stretch => turn_of(stretch))
+  heading = leg.road.stretches[..tick].sum(stretch => turn_of(stretch))
   for row in 0..sky_lines / 2 {
     for column in 0..screen_columns {
       upper = sky_pixel(scenery, heading, column, 2 * row)
@@ -56,8 +57,8 @@ pub fn draw(edit frame: Frame, leg: Leg) {
   }
 
   for row in 0..ground_lines / 2 {
-    far = crossing(leg, 2 * row)
-    near = crossing(leg, 2 * row + 1)
+    far = crossing(leg.road, tick, 2 * row)
+    near = crossing(leg.road, tick, 2 * row + 1)
     screen_row = top_row + sky_lines / 2 + row
     for column in 0..screen_columns {
       upper = ground_pixel(scenery, far, column)
@@ -67,7 +68,7 @@ pub fn draw(edit frame: Frame, leg: Leg) {
     if far.stretch == near.stretch { draw_arrows(edit frame, screen_row, near) }
   }
 
-  draw_dashboard(edit frame, leg)
+  draw_dashboard(edit frame, leg.road, tick)
 }
 
 // A cell of one color is left blank, so that a terminal without colors shows outlines.
@@ -92,20 +93,20 @@ fn sky_pixel(scenery: Scenery, heading: Int, column: Int, line: Int) -> u8 {
 }
 
 // Line 0 is at the horizon, and the last line is under the car.
-fn crossing(leg: Leg, line: Int) -> Crossing {
+fn crossing(road: Road, tick: Size, line: Int) -> Crossing {
   depth = F64(ground_lines - 1 - line) / F64(ground_lines - 1)
   ticks = (F64(sight_ticks) * depth * (0.4 + 0.6 * depth)).to_int_clamped(0, sight_ticks)
   var heading = 0, drift = 0
-  for tick in 0..ticks {
-    heading += turn_of(leg.ahead(tick))
+  for ahead in 0..ticks {
+    heading += turn_of(road.at(tick + ahead))
     drift += heading
   }
 
   Crossing {
-    stretch: leg.ahead(ticks),
+    stretch: road.at(tick + ticks),
     center: F64(screen_columns) / 2.0 + F64(drift) / (200.0 + 38.0 * F64(ticks)),
     half_width: 26.0 - 23.0 * depth,
-    is_light: (leg.tick + ticks) / 8 % 2 == 0,
+    is_light: (tick + ticks) / 8 % 2 == 0,
   }
 }
 
@@ -126,12 +127,12 @@ fn draw_arrows(edit frame: Frame, row: Int, road: Crossing) {
   frame.put(column, row, arrows, bold(paint.white, :numbered(tarmac_of(road.stretch))))
 }
 
-fn draw_dashboard(edit frame: Frame, leg: Leg) {
-  now = leg.ahead(0)
+fn draw_dashboard(edit frame: Frame, road: Road, tick: Size) {
+  now = road.at(tick)
   frame.put(2, dashboard_row, "now", ink(paint.gray))
   frame.put(8, dashboard_row, "{describe(now)} {arrows_of(now)}", bold(text_color(now)))
   for ticks in 1..=sight_ticks {
-    next = leg.ahead(ticks)
+    next = road.at(tick + ticks)
     if next == now { continue }
     seconds = (F64(ticks) / F64(ticks_per_second)).to_fixed(1)
     frame.put(44, dashboard_row, "in {seconds}s", ink(paint.gray))
