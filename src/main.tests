@@ -50,6 +50,15 @@ test "the car reaches the first rest stop by the clock" {
   expect main() == 0 and Stdout.out.contains("REST STOP")
 }
 
+test "a leg is replayed to its end by the clock" {
+  run_as_written()
+  Env.arguments = ["--seed", "21"]
+  Stdin.after(1s, "4")
+  Stdin.after(45s, "r\r")
+  Stdin.after(90s, "qqqq")
+  expect main() == 0 and Stdout.out.contains("frame 820")
+}
+
 // All that's drawn in the first ten seconds of a game against the computer.
 fn drawn_with(seed: Str) -> List<u8> {
   Env.arguments = ["--seed", seed]
