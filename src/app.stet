@@ -23,6 +23,11 @@ pub type App { pub readonly game: Game? = none, rng: Rng }
   // The computer never takes the player's child.
   claim if @game?.rival is some(rival) { rival.side is :right }
 
+  // A review is only of a leg that's over, so none of its looks is still to come.
+  claim if @game is some(game) and game.review is some(review) {
+    game.trip.leg.is_over() and review.accounts_for(game.trip.leg)
+  }
+
   // Until a game is left or replaced, it's only by a tick or by driving on that anyone gains or
   // loses anything.
   claim every method except [start, leave_game, go_on, advance] {
@@ -97,19 +102,41 @@ pub fn App.go_on(edit self) {
   }
 }
 
+// Whether all else is the same, down to the random numbers behind the later legs, the computer's
+// play and a rematch.
+pub spec fn App.differs_only_in_review(self, before: App) -> Bool {
+  identical(@rng, before.rng)
+    and if before.game is some(earlier) {
+      @game is some(game) and identical(game, Game { ..earlier, review: game.review })
+    } else {
+      @game is none
+    }
+}
+
 // Opens the list of what the parent saw, if the car is at a stop.
 pub fn App.look_back(edit self) {
+  claim @differs_only_in_review(old self)
+  claim if (old self).phase() is :resting | :arrived {
+    @phase() is :reviewing
+  } else {
+    self == old self
+  }
+
   if @phase() is :resting | :arrived and edit @game is some(game) {
     game.review = Review(game.trip.leg)
   }
 }
 
 pub fn App.steer_review(edit self, control: Control) {
+  claim @differs_only_in_review(old self)
+
   if edit @game is some(game) and edit game.review is some(review) { review.steer(control) }
 }
 
 // Goes from a replay to the list, or from the list to the stop.
 pub fn App.go_back(edit self) {
+  claim @differs_only_in_review(old self)
+
   edit game = @game else return
   if edit game.review is some(review) and review.replay is not none {
     review.close_replay()

@@ -18,6 +18,11 @@ pub fn incidents_in(past: [PastTick]) -> List<Incident> {
   // None of a child's blame or scoldings is lost, counted twice or put down to their sibling.
   claim every side: Side { adds_up(result, past, side) }
 
+  // Each incident has some blame, and is within the ticks that were driven.
+  claim every incident in result {
+    incident.first_tick <= incident.last_tick < past.size and incident.figures.blame > 0
+  }
+
   var incidents = List<Incident>(), look_start = 0
   for tick, driven in past {
     if driven.gaze is not :mirror { look_start = tick + 1 }

@@ -3,6 +3,7 @@ import ./cabin { Cabin }
 import ./child { Move }
 import ./leg { Leg }
 import ./parent { Gaze }
+import ./past { PastTick }
 import ./rest_stop { settle }
 import ./road { Stretch }
 import ./sides { Pair, Side }
@@ -60,6 +61,17 @@ pub proof fn the_seat_is_paid_for_once(leg: Leg, side: Side, treats: Pair<Size>)
       own.earned + sibling.earned <= 17
         and own.bonus + sibling.bonus <= 2
         and (own.territory < sibling.territory or own.earned >= sibling.earned)
+    }
+  }
+}
+
+// A blamed tick's figures explain it: the parent was looking, and the blame is the steps moved
+// beyond the car's.
+pub proof fn the_figures_explain_the_blame(cabin: Cabin, side: Side, stretch: Stretch, gaze: Gaze) {
+  claim if cabin.after(stretch, gaze) returns next {
+    if PastTick(cabin, stretch, gaze, next) returns driven {
+      own = driven.figures.of(side)
+      own.blame == 0 or (driven.gaze is :mirror and own.blame == own.moved - own.car)
     }
   }
 }

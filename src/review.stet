@@ -2,6 +2,7 @@
 import ./incident { Incident, incidents_in }
 import ./leg { Leg }
 import ./replay { Replay }
+import ./sides { Side }
 
 // The first three are for the list, and the others for a replay.
 pub type Control = up | down | play | hold_or_resume | step_back | step_on | hold | advance
@@ -19,7 +20,17 @@ pub type Review {
   // A replay has only frames that were driven.
   claim if @replay is some(replay) { replay.last < @ticks }
 
+// Whether it covers the whole leg, and each child's incidents add up to their blame and scoldings.
+pub spec fn Review.accounts_for(self, leg: Leg) -> Bool {
+  @ticks == leg.past.size and every side: Side {
+    incident.blame_in(@incidents, side) == leg.cabin.blame.of(side)
+      and incident.scoldings_in(@incidents, side) == leg.cabin.blame.of(side) / 100
+  }
+}
+
 pub fn Review.new(leg: Leg) -> Review {
+  claim result.accounts_for(leg) and result.row == 0 and result.replay is none
+
   Review { incidents: incidents_in(leg.past), ticks: leg.tick }
 }
 

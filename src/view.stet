@@ -116,6 +116,14 @@ fn press(edit app: App, key: Key) {
 
   claim if move_for(key) is not none { ui.quit never called }
 
+  // Looking back changes nothing, whatever is pressed there, and R does nothing away from a stop.
+  claim if (old app).phase() is :reviewing or key == :char('r') {
+    app.differs_only_in_review(old app)
+  }
+
+  claim if (old app).phase() is :reviewing { ui.quit never called }
+  claim if key == :char('r') and (old app).phase() is :title | :driving | :paused { app == old app }
+
   match (app.phase(), key) {
     (:title | :paused | :arrived, :char('q')) => ui.quit()
     (:title, _) => if opponent_for(key) is some(opponent) { app.start(opponent) }
