@@ -92,6 +92,12 @@ pub fn App.go_on(edit self) {
     }
   }
 
+  // In a rematch too, the computer's seed isn't the trip's.
+  claim if (old self).phase() is :arrived and (old @game)?.rival is some(rival) {
+    @game?.trip == Trip(next_two(old @rng).0)
+      and @game?.rival == Rival(rival.level, :right, next_two(old @rng).1)
+  }
+
   phase = @phase()
   edit game = @game else return
   match phase {

@@ -116,12 +116,16 @@ fn press(edit app: App, key: Key) {
 
   claim if move_for(key) is not none { ui.quit never called }
 
-  // Looking back changes nothing, whatever is pressed there, and R does nothing away from a stop.
+  // Looking back changes nothing, whatever is pressed there, and R opens it just at a stop.
   claim if (old app).phase() is :reviewing or key == :char('r') {
     app.differs_only_in_review(old app)
   }
 
   claim if (old app).phase() is :reviewing { ui.quit never called }
+  claim if key == :char('r') and (old app).phase() is :resting | :arrived {
+    app.phase() is :reviewing
+  }
+
   claim if key == :char('r') and (old app).phase() is :title | :driving | :paused { app == old app }
 
   match (app.phase(), key) {
