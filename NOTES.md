@@ -1,7 +1,9 @@
 # Notes
 
 ## Open questions
-None.
+- Who holds a strip when the children are pressed together at its very middle, 75 steps each? The ticket
+  "Half a strip is enough" would give it to both, which rule 1 forbids, and giving it to one seat would
+  break rule 5. So for now it's nobody's, and that's the one case where 75 steps aren't enough.
 
 ## Rules that must always hold
 1. A strip of seat is never mine and my sibling's in the same tick.
@@ -17,10 +19,12 @@ None.
 8. Looking back changes nothing: not the treats, the later roads and looks, nor the computer's play.
 9. Nothing shows a look that's still to come, to me or to the computer, which is never given the
    trip's seed.
+10. I'm credited with just the strips that the seat shows as mine, on the road and in the replay.
+11. Counting strips never moves anyone, and never changes what they're blamed for.
 
 ## Other rules
-- A child holds the strips of the middle seat that they cover completely, so the strip that the border
-  runs through is nobody's.
+- A child holds a strip when they cover 75 or more of its 150 steps as the tick ends, whatever they're
+  doing and whichever way they're moving. A strip of which both cover exactly 75 is nobody's.
 - Only movement toward the sibling is blamed. So a retreat never is, nor holding still against a bend,
   nor a shove that moves nothing, as against a brace or an equal lean.
 - The car's excuse is the slide of a loose bag, which is more than a sitting child's. It moves nobody
@@ -47,7 +51,7 @@ None.
 - The header offers P only where it pauses: on the road, and at the first two rest stops.
 - A terminal smaller than 80 by 24 pauses the trip, and holds a replay. The menus' keys still work in it.
 - The car drives on as soon as the game is brought back from Ctrl-Z.
-- The mirror is red only during a look, in 16 colors too.
+- The mirror is red only during a look, in 16 colors too. No sky and no child's face is that red.
 - A rematch is on new roads. Nothing is saved between runs.
 - R opens "What the parent saw" only at a rest stop or at Grandma's, and not in a pause there. It lists
   only the leg just driven, and starts on "Whole leg" each time that it's opened.
