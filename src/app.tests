@@ -1,3 +1,5 @@
+import ./past { PastTick }
+
 // Plays a trip in which Ada only sits, and gives each leg's length, watched ticks and Ben's
 // territory.
 fn App.sit_out_trip(edit self) -> List<(Int, Int, Int)> {
@@ -23,6 +25,34 @@ test "a seed gives the same trip and rematch as it always has" {
   app.start(:computer(:ruthless))
   expect app.sit_out_trip() == [(821, 261, 6808), (863, 271, 9833), (1082, 442, 13863)]
   expect app.sit_out_trip() == [(796, 258, 10138), (921, 331, 11065), (1066, 437, 11620)]
+}
+
+// Plays a trip in which Ada leans for three seconds and sits for two. It gives each child's places
+// and puff, added up over the ticks, and their blame.
+fn totals_against(level: Level) -> List<(Int, Int, Int)> {
+  var app = App(21), ticks = List<PastTick>()
+  app.start(:computer(level))
+  while app.phase() is not :arrived {
+    app.go_on()
+    app.choose(:left, if ticks.size % 100 < 60 { :lean } else { :sit })
+    app.advance()
+    ticks.push(app.game?.trip.leg.past.last() else panic("a tick was driven"))
+  }
+
+  Side.all.map(
+    side => (
+      ticks.sum(driven => Int(driven.cabin.seat.reach.of(side))),
+      ticks.sum(driven => Int(driven.cabin.children.of(side).puff)),
+      ticks.sum(driven => Int(driven.figures.of(side).blame)),
+    )
+  )
+}
+
+// These figures are from when it took a whole strip to hold one.
+test "places, puff and blame don't depend on how strips are counted" {
+  expect totals_against(:dozy) == [(1658715, 327016, 959), (3790839, 293525, 466)]
+  expect totals_against(:sly) == [(1620874, 357324, 1438), (3677862, 303920, 98)]
+  expect totals_against(:ruthless) == [(1421224, 387342, 1534), (3962289, 253988, 0)]
 }
 
 test "a tick is recorded with the computer's move for it" {
