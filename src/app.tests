@@ -19,12 +19,13 @@ fn App.sit_out_trip(edit self) -> List<(Int, Int, Int)> {
   }
 }
 
-// Players share seeds, so these figures shouldn't change from one version to the next.
+// Players share seeds, so these figures shouldn't change from one version to the next, unless a
+// rule does.
 test "a seed gives the same trip and rematch as it always has" {
   var app = App(21)
   app.start(:computer(:ruthless))
-  expect app.sit_out_trip() == [(821, 261, 6808), (863, 271, 9833), (1082, 442, 13863)]
-  expect app.sit_out_trip() == [(796, 258, 10138), (921, 331, 11065), (1066, 437, 11620)]
+  expect app.sit_out_trip() == [(821, 261, 7210), (863, 271, 10237), (1082, 442, 14346)]
+  expect app.sit_out_trip() == [(796, 258, 10488), (921, 331, 11478), (1066, 437, 12099)]
 }
 
 // Plays a trip in which Ada leans for three seconds and sits for two. It gives each child's places

@@ -26,7 +26,7 @@ test "a lean into an empty seat wins a strip every five ticks of a sharp bend" {
   cabin.choose(:left, :lean)
   cabin.ride(left_bend, 10)
   expect cabin.seat.reach == Pair { left: 300, right: 0 }
-  expect cabin.territory == Pair { left: 7, right: 0 }
+  expect cabin.territory == Pair { left: 11, right: 0 }
 }
 
 test "a lean pushes back a sibling who sits, but not one who braces" {

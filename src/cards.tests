@@ -41,15 +41,29 @@ test "the strips held on average are rounded down to a tenth" {
   var screen = Screen(seed: 21)
   screen.drive_to_stop()
   picture = screen.picture()
-  expect picture.card(:left, 4, 2) == ["territory 73", "0.0 strips on average +0"]
-  expect picture.card(:right, 4, 2) == ["territory 250", "0.3 strips on average +0"]
+  expect picture.card(:left, 4, 2) == ["territory 192", "0.2 strips on average +0"]
+  expect picture.card(:right, 4, 2) == ["territory 383", "0.4 strips on average +0"]
+  expect screen.trip().treats == Pair { left: 0, right: 2 }
 }
 
 test "the strips held on average explain the treats that were earned" {
   var screen = Screen.at_first_stop(ben_topples)
-  expect screen.picture().card(:left, 4, 2) == ["territory 4,381", "5.3 strips on average +5"]
-  expect screen.picture().card(:right, 4, 2) == ["territory 1,869", "2.2 strips on average +2"]
-  expect Screen.at_first_stop(ada_topples).trip().treats == Pair { left: 4, right: 1 }
+  expect screen.picture().card(:left, 4, 2) == ["territory 4,690", "5.7 strips on average +6"]
+  expect screen.picture().card(:right, 4, 2) == ["territory 2,029", "2.4 strips on average +2"]
+  expect screen.trip().treats == Pair { left: 8, right: 2 }
+}
+
+test "a scolding is docked from the treats that were earned" {
+  var screen = Screen.at_first_stop(ada_topples)
+  expect screen.picture().card(:left, 4, 5) == [
+    "territory 3,728",
+    "4.5 strips on average +5",
+    "holding the most +2",
+    "1 scolding -2",
+    "treats 5",
+  ]
+  expect screen.picture().card(:right, 4, 2) == ["territory 1,397", "1.7 strips on average +2"]
+  expect screen.trip().treats == Pair { left: 5, right: 2 }
 }
 
 // The sneaks lean whenever the parent is watching the road, and anyone else keeps retreating.

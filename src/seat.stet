@@ -5,6 +5,7 @@ import ./sides { Pair, Side }
 pub const strip_count = 16
 pub const strip_width = 150
 pub const seat_width = strip_count * strip_width
+const half_strip = strip_width / 2
 
 // How many steps a child has come from the edge of their own seat.
 pub type Reach = Int where 0 <= it <= seat_width
@@ -21,10 +22,15 @@ pub type Seat { pub readonly reach: Pair<Reach> }
 
 pub fn Seat.new() -> Seat { Seat { reach: Pair { left: 0, right: 0 } } }
 
-// A child holds the strips that they cover completely.
+// A child holds a strip if they cover half of it or more. If they both do, it's nobody's, since it
+// can't be shared, and can't go to one without favoring a side.
 pub fn Seat.holds(self, side: Side, strip: Strip) -> Bool {
-  strips_from_own_seat = if side is :left { strip + 1 } else { strip_count - strip }
-  strips_from_own_seat * strip_width <= @reach.of(side)
+  @covers_half(side, strip) and not @covers_half(side.other(), strip)
+}
+
+fn Seat.covers_half(self, side: Side, strip: Strip) -> Bool {
+  strips_before = if side is :left { strip } else { strip_count - 1 - strip }
+  strips_before * strip_width + half_strip <= @reach.of(side)
 }
 
 pub fn Seat.strips_held(self, side: Side) -> Size {
@@ -33,7 +39,9 @@ pub fn Seat.strips_held(self, side: Side) -> Size {
       == if side is :left { strip < result } else { strip >= strip_count - result }
   }
 
-  @reach.of(side) / strip_width
+  reach = @reach.of(side)
+  is_split_evenly = @gap() == 0 and reach % strip_width == half_strip
+  if is_split_evenly { reach / strip_width } else { (reach + half_strip) / strip_width }
 }
 
 pub proof fn no_strip_is_shared(seat: Seat, strip: Strip) {
