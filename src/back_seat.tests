@@ -1,5 +1,5 @@
 // These tests read the seat and the gauges off the screen, and compare them with the game's state.
-import ./screen { Picture, hue_for, hue_of, watch_a_trip }
+import ./screen { Picture, Screen, ada_topples, ben_topples, down, hue_for, hue_of, watch_a_trip }
 import ./seat { Push }
 import ./sides { Pair }
 
@@ -76,6 +76,94 @@ test "each strip is shown in its holder's color and initial" {
         }
     }
   })
+}
+
+// The mark on each strip, from the left.
+fn Picture.strips(self) -> Text { @words(19).replace(" ", "") }
+
+// How far in a child is, how many strips have their initial, and the territory on their gauge.
+fn Screen.standing(edit self, side: Side) -> (Int, Int, Text) {
+  picture = @picture()
+  territory = picture.gauge(side, 21).cut_text("territory ").1 else panic("there's no gauge")
+  (@trip().leg.cabin.seat.reach.of(side), picture.strips().count(name_of(side)[..1]), territory)
+}
+
+test "a strip is shown and credited from 75 steps, on the way in and on the way out" {
+  (side, lean, sit, totals) = each(
+    (Side.left, "d", "w", Pair { left: 199, right: 383 }),
+    (Side.right, "j", "i", Pair { left: 192, right: 390 }),
+  )
+
+  script: [(Size, Str)] = [(0, lean), (9, sit)]
+  var screen = Screen(seed: 21)
+  for (ticks, reach, strips, territory) in [
+    (7, 70, 0, "0"),
+    (8, 80, 1, "1"),
+    (14, 75, 1, "7"),
+    (15, 72, 0, "7"),
+  ] {
+    screen.drive_until(ticks, script)
+    expect screen.standing(side) == (reach, strips, Text(territory))
+  }
+
+  screen.drive_to_stop()
+  expect screen.picture().words(4) == "territory {totals.left} territory {totals.right}"
+}
+
+test "half of the last strip gives a child the whole seat" {
+  script: [(Size, Str)] = [(222, "d"), (276, "w"), (388, "d")]
+  var screen = Screen(seed: 21)
+  screen.drive_until(426, script)
+  expect screen.standing(:left).0 == 2295 and screen.picture().strips() == "AAAAAAAAAAAAAAA·"
+  screen.drive_until(427, script)
+  expect screen.standing(:left).0 == 2325 and screen.picture().strips() == "AAAAAAAAAAAAAAAA"
+}
+
+test "children who are pressed together leave no empty strip between them" {
+  var screen = Screen(seed: 21)
+  screen.drive_until(495, ben_topples)
+  expect screen.trip().leg.cabin.seat.reach == Pair { left: 2047, right: 353 }
+  expect screen.picture().strips() == "AAAAAAAAAAAAAABB"
+}
+
+test "a strip that's split evenly is shown as nobody's, and credited to nobody" {
+  script: [(Size, Str)] = [(220, "d"), (280, "j")]
+  var screen = Screen(seed: 21)
+  screen.drive_until(320, script)
+  before = screen.trip().leg.cabin.territory
+  screen.drive_until(321, script)
+  cabin = screen.trip().leg.cabin
+  expect cabin.seat.reach == Pair { left: 2025, right: 375 }
+  expect screen.picture().strips() == "AAAAAAAAAAAAA·BB"
+  expect cabin.territory.left == before.left + 13 and cabin.territory.right == before.right + 2
+}
+
+test "a replay shows the strips as the road did" {
+  var screen = Screen(seed: 21)
+  screen.drive_until(315, ada_topples)
+  expect screen.picture().strips() == "AAAAAAAAAAAAABBB"
+  on_the_road = Side.all.map(side => screen.picture().gauge(side, 21))
+
+  screen.drive_by_script(ada_topples)
+  screen.press("r{down}\r" + "d".repeat(9))
+  picture = screen.picture()
+  expect picture.words(2, 0, 22) == "15.7 s, frame 315" and picture.strips() == "AAAAAAAAAAAAABBB"
+  expect Side.all.map(side => picture.gauge(side, 21)) == on_the_road
+}
+
+// This believes only the screen.
+test "in every tick, a child's territory grows by the strips that show their initial" {
+  var screen = Screen(seed: 21), counted = Pair { left: 0, right: 0 }
+  for ticks in 1..=821 {
+    screen.drive_until(ticks, ben_topples)
+    picture = screen.picture()
+    for side in Side.all {
+      counted.of(side) += picture.strips().count(name_of(side)[..1])
+      expect picture.gauge(side, 21).ends_with("territory {counted.of(side).with_commas()}")
+    }
+  }
+
+  expect counted == Pair { left: 4690, right: 2029 }
 }
 
 test "each child is drawn in their own pose, with their elbow as far as they've come" {

@@ -63,13 +63,19 @@ pub const ada_topples: [(Size, Str)] = [
   (325, "l"),
 ]
 
-pub fn Screen.drive_by_script(edit self, script: [(Size, Str)]) {
-  for (tick, keys) in script {
-    for _ in @trip().leg.tick..tick { @app.advance() }
-    @press(keys)
-  }
+// Goes on with a script until so many ticks of the leg have been driven.
+pub fn Screen.drive_until(edit self, ticks: Size, script: [(Size, Str)]) {
+  for now in @trip().leg.tick..ticks {
+    for (tick, keys) in script {
+      if tick == now { @press(keys) }
+    }
 
-  @drive_to_stop()
+    @app.advance()
+  }
+}
+
+pub fn Screen.drive_by_script(edit self, script: [(Size, Str)]) {
+  @drive_until(@trip().leg.road.length(), script)
 }
 
 pub fn Screen.at_first_stop(script: [(Size, Str)]) -> Screen {
