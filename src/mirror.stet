@@ -9,6 +9,9 @@ const top_row = 1
 const speech_row = 13
 const inner_columns = 20
 
+// The parent's face. A terminal with 16 colors shows it as red, which has to mean a look.
+const flushed = Color.numbered(223)
+
 data Look { rim: Color, brows: Str, eyes: Str, caption: Str }
 
 table look_of(gaze: Gaze) -> Look {
@@ -27,9 +30,7 @@ const scoldings: [Str] = [
 pub fn draw(edit frame: Frame, gaze: Gaze, cabin: Cabin) {
   look = look_of(gaze)
   rim = bold(paint.black, look.rim)
-
-  // A terminal with 16 colors shows skin as red, which has to mean a look.
-  glass = bold(paint.black, if gaze is :mirror { paint.skin } else { paint.white })
+  glass = bold(paint.black, if gaze is :mirror { flushed } else { paint.white })
   for row, line in [look.brows, look.eyes] {
     put_centered(edit frame, top_row + row, " ".repeat(inner_columns + 4), rim)
     put_centered(edit frame, top_row + row, " ".repeat(inner_columns), glass)

@@ -1,5 +1,6 @@
 // These tests read the mirror off the screen, and compare it with where the parent is looking.
 import extra/tui
+import ./road { Route }
 import ./screen { Hue, Picture, Screen, hue_of, watch_a_trip }
 
 table due_sign(gaze: Gaze) -> (Str, Hue) {
@@ -65,5 +66,34 @@ test "in 16 colors, the mirror's glass and rim are red only in a look" {
     if run.style.background is :usual { continue }
     codes = tui.format_runs([run], :ansi16)
     expect (codes.contains(";41m") or codes.contains(";101m")) == (gaze is :mirror)
+  }
+}
+
+// What a terminal with 16 colors is sent for a color.
+fn in_16_colors(color: Color) -> Text {
+  tui.format_runs([tui.Run { text: " ", style: tui.Style { background: color } }], :ansi16)
+}
+
+test "in 16 colors, no leg's sky and no child's face has the color of the rim in a look" {
+  var screen = Screen(seed: 21)
+  for route in Route.all {
+    while screen.trip().leg.gaze() is not :mirror { screen.app.advance() }
+    picture = screen.picture()
+    expect screen.trip().leg.route == route and picture.sign().0 == "WATCHING"
+    rim = in_16_colors(picture.rows[3][28].background)
+
+    for row in picture.rows[1..4] {
+      for cell in row[..28] + row[52..] {
+        expect in_16_colors(cell.color) != rim and in_16_colors(cell.background) != rim
+      }
+    }
+
+    // Both children are sitting, and their features are drawn on their faces.
+    features = picture.rows[15..17].flat_map(row => row.filter(cell => cell.char is 'o' | '‿'))
+    expect features.size == 6
+    for cell in features { expect in_16_colors(cell.background) != rim }
+
+    screen.drive_to_stop()
+    screen.press("\r")
   }
 }
