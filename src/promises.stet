@@ -5,6 +5,7 @@ import ./leg { Leg }
 import ./parent { Gaze }
 import ./past { PastTick }
 import ./rest_stop { settle }
+import ./rival { Rival }
 import ./road { Stretch }
 import ./sides { Pair, Side }
 import ./trip { Trip }
@@ -74,4 +75,24 @@ pub proof fn the_figures_explain_the_blame(cabin: Cabin, side: Side, stretch: St
       own.blame == 0 or (driven.gaze is :mirror and own.blame == own.moved - own.car)
     }
   }
+}
+
+spec fn differ_only_in_territory(a: Cabin, b: Cabin) -> Bool {
+  identical(a, Cabin { ..b, territory: a.territory })
+}
+
+// Whatever has been counted, the children go to the same places, with the same puff and blame.
+pub proof fn territory_moves_nobody(a: Cabin, b: Cabin, stretch: Stretch, gaze: Gaze) {
+  require differ_only_in_territory(a, b)
+
+  claim if a.after(stretch, gaze) returns next_a {
+    if b.after(stretch, gaze) returns next_b { differ_only_in_territory(next_a, next_b) }
+  }
+}
+
+pub proof fn the_computer_ignores_territory(rival: Rival, a: Leg, b: Leg) {
+  require differ_only_in_territory(a.cabin, b.cabin)
+  require a.road == b.road and a.tick == b.tick and a.gaze() == b.gaze()
+
+  claim identical(rival.after_play(a), rival.after_play(b))
 }

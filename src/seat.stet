@@ -25,7 +25,19 @@ pub fn Seat.new() -> Seat { Seat { reach: Pair { left: 0, right: 0 } } }
 // A child holds a strip if they cover half of it or more. If they both do, it's nobody's, since it
 // can't be shared, and can't go to one without favoring a side.
 pub fn Seat.holds(self, side: Side, strip: Strip) -> Bool {
+  claim result == match @steps_on(side, strip) {
+    0..=74 => false
+    75 => @steps_on(side.other(), strip) != 75
+    else => true
+  }
+
   @covers_half(side, strip) and not @covers_half(side.other(), strip)
+}
+
+// How many of a strip's steps are under a child, with both measured from the left of the seat.
+spec fn Seat.steps_on(self, side: Side, strip: Strip) -> Int {
+  (from, to) = if side is :left { (0, @reach.left) } else { (2400 - @reach.right, 2400) }
+  max(min(to, 150 * strip + 150) - max(from, 150 * strip), 0)
 }
 
 fn Seat.covers_half(self, side: Side, strip: Strip) -> Bool {
@@ -39,6 +51,9 @@ pub fn Seat.strips_held(self, side: Side) -> Size {
       == if side is :left { strip < result } else { strip >= strip_count - result }
   }
 
+  // Nobody is credited with over half a strip more than they cover, or over half a strip less.
+  claim -75 <= 150 * result - @reach.of(side) <= 75
+
   reach = @reach.of(side)
   is_split_evenly = @gap() == 0 and reach % strip_width == half_strip
   if is_split_evenly { reach / strip_width } else { (reach + half_strip) / strip_width }
@@ -47,6 +62,13 @@ pub fn Seat.strips_held(self, side: Side) -> Size {
 pub proof fn no_strip_is_shared(seat: Seat, strip: Strip) {
   claim not (seat.holds(:left, strip) and seat.holds(:right, strip))
   claim seat.strips_held(:left) + seat.strips_held(:right) <= strip_count
+}
+
+// Children who are pressed together leave no strip empty, unless they have exactly half of it each.
+pub proof fn no_strip_is_wasted(seat: Seat, strip: Strip) {
+  require seat.reach.left + seat.reach.right == 2400
+
+  claim seat.holds(:left, strip) or seat.holds(:right, strip) or seat.reach.left == 150 * strip + 75
 }
 
 // The steps between the children.
