@@ -139,6 +139,21 @@ test "a stray Q or M doesn't end a trip" {
   expect Screen("4m").app.phase() is :driving and Screen("4pm").app.phase() is :title
 }
 
+test "holding Q to leave a replay stops at a question, and the trip is still there" {
+  var screen = Screen.at_first_stop([])
+  screen.press("r\r")
+  for _ in 0..10 {
+    screen.press("q")
+    screen.session.advance(30ms)
+  }
+
+  expect not screen.session.has_quit() and screen.text().contains("Quit this trip?")
+  screen.press("n")
+  expect screen.text().contains("PAUSED") and not screen.text().contains("Quit this trip?")
+  screen.press("\r")
+  expect screen.picture().words(4) == "territory 192 territory 383"
+}
+
 test "a rest stop shows the accounts, and waits for Enter while the players mash their keys" {
   var screen = Screen("4")
   screen.drive_to_stop()
