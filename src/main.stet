@@ -9,6 +9,9 @@ import extra/term_ui as ui
 import ./app { App }
 import ./view
 
+// Nothing but a key quits, so the claims on `press` say all that there is to say about when.
+claim never uses ui.quit except [view.press]
+
 // Win the middle of the back seat by leaning with the road's bends.
 data Options {
   seed: Int?,  // drive the same roads as another game with this seed

@@ -116,6 +116,18 @@ fn press(edit app: App, key: Key) {
 
   claim if move_for(key) is not none { ui.quit never called }
 
+  // An unfinished trip is only ever quit by Y, and only ever left by M in a pause. So no other key
+  // can lose it, however often it's pressed.
+  claim if (old app).game is some(before) and not before.trip.is_over() {
+    if key != :char('y') { ui.quit never called }
+  }
+
+  claim if (old app).game is some(before) and not before.trip.is_over() {
+    app.game is not none or ((old app).phase() is :paused and key == :char('m'))
+  }
+
+  claim if key == :char('q') { app.game?.trip == (old app).game?.trip }
+
   // Looking back changes nothing, whatever is pressed there, and R opens it just at a stop.
   claim if (old app).phase() is :reviewing or key == :char('r') {
     app.differs_only_in_review(old app)
