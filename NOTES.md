@@ -21,6 +21,7 @@
    trip's seed.
 10. I'm credited with just the strips that the seat shows as mine, on the road and in the replay.
 11. Counting strips never moves anyone, and never changes what they're blamed for.
+12. However often I press Q, it never ends an unfinished trip by itself.
 
 ## Other rules
 - A child holds a strip when they cover 75 or more of its 150 steps as the tick ends, whatever they're
@@ -47,7 +48,8 @@
 - The computer always plays Ben, and Ben's keys then do nothing on the road. It may read exact places
   and puff, which the screen rounds.
 - Shift and Caps Lock change no key, since one player's would act on the other's keys too.
-- Q is next to Ada's keys, so during a trip it pauses, and a second Q quits. Ctrl-C quits at once.
+- Q pauses on the road and at the first two rest stops, and in a pause it asks "Quit this trip?". N or
+  Esc goes back to the pause. Q quits at once on the title and at Grandma's, and Ctrl-C does anywhere.
 - The header offers P only where it pauses: on the road, and at the first two rest stops.
 - A terminal smaller than 80 by 24 pauses the trip, and holds a replay. The menus' keys still work in it.
 - The car drives on as soon as the game is brought back from Ctrl-Z.

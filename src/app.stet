@@ -10,10 +10,13 @@ import ./trip { Trip }
 // A player's child is on the left, and this is who's on the right.
 pub type Opponent = friend | computer(Level)
 
+// A pause shows how to play, or else asks whether to quit.
+pub type Pause = waiting | asking
+
 pub type Game {
   pub readonly trip: Trip,
   pub readonly rival: Rival?,
-  pub readonly is_paused: Bool = false,
+  pub readonly pause: Pause? = none,
   // It's there while the players are going over the leg that they've just driven.
   pub readonly review: Review? = none,
 }
@@ -36,13 +39,16 @@ pub type App { pub readonly game: Game? = none, rng: Rng }
     }
   }
 
-pub type Phase = title | driving | paused | resting | arrived | reviewing
+pub type Phase = title | driving | paused | asking_to_quit | resting | arrived | reviewing
 
 pub fn App.new(seed: Int) -> App { App { rng: random.new(seed) } }
 
 pub fn App.phase(self) -> Phase {
   game = @game else return :title
-  if game.is_paused { return :paused }
+  if game.pause is some(pause) {
+    return if pause is :asking { :asking_to_quit } else { :paused }
+  }
+
   if game.review is not none { return :reviewing }
   if game.trip.is_over() { return :arrived }
   if game.trip.stop is none { :driving } else { :resting }
@@ -75,20 +81,20 @@ fn next_two(rng: Rng) -> (u64, u64) {
 
 pub fn App.leave_game(edit self) { @game = none }
 
-pub fn App.pause(edit self) {
-  claim if old @game is some(before) { @game == Game { ..before, is_paused: true } }
+pub fn App.pause(edit self, pause: Pause = :waiting) {
+  claim if old @game is some(before) { @game == Game { ..before, pause } }
 
-  if edit @game is some(game) { game.is_paused = true }
+  if edit @game is some(game) { game.pause = pause }
 }
 
 // Goes on from a pause or a rest stop, or starts a rematch.
 pub fn App.go_on(edit self) {
   claim if old @game is some(before) {
     @game is some(game) and match (old self).phase() {
-      :paused => game == Game { ..before, is_paused: false }
+      :paused => game == Game { ..before, pause: none }
       :resting => game.trip.treats == before.trip.treats and game.trip.leg.cabin == Cabin()
       :arrived => game.trip.treats == Pair { left: 0, right: 0 } and game.trip.leg.cabin == Cabin()
-      :title | :driving | :reviewing => game == before
+      :title | :driving | :asking_to_quit | :reviewing => game == before
     }
   }
 
@@ -101,10 +107,10 @@ pub fn App.go_on(edit self) {
   phase = @phase()
   edit game = @game else return
   match phase {
-    :paused => game.is_paused = false
+    :paused => game.pause = none
     :resting => game.trip.drive_on()
     :arrived => @start(if game.rival is some(rival) { :computer(rival.level) } else { :friend })
-    :title | :driving | :reviewing => {}
+    :title | :driving | :asking_to_quit | :reviewing => {}
   }
 }
 
@@ -167,7 +173,7 @@ pub fn App.choose(edit self, side: Side, move: Move) {
 
 pub fn App.advance(edit self) {
   claim if (old self).phase() is not :driving { self == old self }
-  claim if old @game is some(before) and before.is_paused { self == old self }
+  claim if old @game is some(before) and before.pause is not none { self == old self }
 
   // The computer is shown the leg as it stands, and gets one move for its own child, as a player's
   // key would. Then the trip goes on by one tick.

@@ -51,6 +51,12 @@ pub fn draw_pause(edit frame: Frame) {
   draw_prompt(edit frame, "Enter resume    M menu    Q quit")
 }
 
+pub fn draw_quit_question(edit frame: Frame) {
+  put_centered(edit frame, 5, "Quit this trip?", bold(paint.white))
+  put_centered(edit frame, 7, "It won't be saved.", ink(paint.gray))
+  draw_prompt(edit frame, "Y quit    N or Esc back")
+}
+
 table stop_after(route: Route) -> Str {
   :orchard => "REST STOP: THE FARM STAND"
   :gorge   => "REST STOP: THE LAST GAS FOR 50 MILES"

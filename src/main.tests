@@ -10,11 +10,11 @@ with Env = FakeEnv.new(),
   Stdout, Console = FakeStdout.new(),
   Terminal = FakeTerminal.new()
 
-test "q quits, and the terminal is put back" {
-  // If the q were lost, the program would rightly keep running.
+test "Q and then Y quit, and the terminal is put back" {
+  // If a key were lost, the program would rightly keep running.
   run_as_written()
   Stdin.after(1s, "1")
-  Stdin.after(2s, "qq")
+  Stdin.after(2s, each("qqy", "QQY"))
   expect main() == 0 and Terminal.mode is :normal
   expect Stdout.out.contains("straight")
 }
@@ -22,6 +22,13 @@ test "q quits, and the terminal is put back" {
 test "Ctrl-C isn't a success" {
   run_as_written()
   Stdin.after(1s, "\x03")
+  expect main() == 130
+}
+
+test "Ctrl-C quits a trip at once, even at the question" {
+  run_as_written()
+  Stdin.after(1s, each("4", "4q", "4qq"))
+  Stdin.after(2s, "\x03")
   expect main() == 130
 }
 
@@ -46,7 +53,7 @@ test "the car reaches the first rest stop by the clock" {
   run_as_written()
   Env.arguments = ["--seed", "1"]
   Stdin.after(1s, "2")
-  Stdin.after(50s, "qq")
+  Stdin.after(50s, "qqy")
   expect main() == 0 and Stdout.out.contains("REST STOP")
 }
 
@@ -55,7 +62,7 @@ test "a leg is replayed to its end by the clock" {
   Env.arguments = ["--seed", "21"]
   Stdin.after(1s, "4")
   Stdin.after(45s, "r\r")
-  Stdin.after(90s, "qqqq")
+  Stdin.after(90s, "qqqqy")
   expect main() == 0 and Stdout.out.contains("frame 820")
 }
 
@@ -64,7 +71,7 @@ fn drawn_with(seed: Str) -> List<u8> {
   Env.arguments = ["--seed", seed]
   Stdout.out.clear()
   Stdin.after(1s, "2")
-  Stdin.after(11s, "qq")
+  Stdin.after(11s, "qqy")
   expect main() == 0
   copy Stdout.out
 }

@@ -96,7 +96,8 @@ table control_for(key: Key) -> Control? {
   else                 => none
 }
 
-// Q is beside the left child's keys, so during a trip it only pauses, and a second press quits.
+// Q is beside the left child's keys, and repeats when it's held, so it takes another key to quit a
+// trip.
 fn press(edit app: App, key: Key) {
   // On the road, a child's key makes that child's move, and any other key leaves the trip alone.
   claim if (old app).phase() is :driving and (old app).game is some(before) {
@@ -128,6 +129,12 @@ fn press(edit app: App, key: Key) {
 
   claim if key == :char('q') { app.game?.trip == (old app).game?.trip }
 
+  // Y quits just when the question is showing, and only N or Esc takes the question away.
+  claim if key == :char('y') { (ui.quit called) == ((old app).phase() is :asking_to_quit) }
+  claim if (old app).phase() is :asking_to_quit {
+    if key is :char('n') | :escape { app.phase() is :paused } else { app == old app }
+  }
+
   // Looking back changes nothing, whatever is pressed there, and R opens it just at a stop.
   claim if (old app).phase() is :reviewing or key == :char('r') {
     app.differs_only_in_review(old app)
@@ -138,10 +145,16 @@ fn press(edit app: App, key: Key) {
     app.phase() is :reviewing
   }
 
-  claim if key == :char('r') and (old app).phase() is :title | :driving | :paused { app == old app }
+  claim if key == :char('r')
+      and (old app).phase() is :title | :driving | :paused | :asking_to_quit {
+    app == old app
+  }
 
   match (app.phase(), key) {
-    (:title | :paused | :arrived, :char('q')) => ui.quit()
+    (:title | :arrived, :char('q')) | (:asking_to_quit, :char('y')) => ui.quit()
+    (:paused, :char('q')) => app.pause(:asking)
+    (:asking_to_quit, :char('n') | :escape) => app.pause()
+    (:asking_to_quit, _) => {}
     (:title, _) => if opponent_for(key) is some(opponent) { app.start(opponent) }
     (:reviewing, :char('q') | :escape) => app.go_back()
     (:reviewing, _) => if control_for(key) is some(control) { app.steer_review(control) }
@@ -175,8 +188,11 @@ fn draw_game(edit frame: Frame, game: Game) {
   leg = game.trip.leg
   draw_header(edit frame, leg, leg.tick)
   draw_cabin(edit frame, leg.cabin, game.trip.treats)
-  if game.is_paused {
-    cards.draw_pause(edit frame)
+  if game.pause is some(pause) {
+    match pause {
+      :waiting => cards.draw_pause(edit frame)
+      :asking => cards.draw_quit_question(edit frame)
+    }
   } else if game.review is some(review) {
     review_screens.draw_list(edit frame, review)
   } else if game.trip.stop is some(accounts) {

@@ -1,4 +1,4 @@
-import ./screen { Screen, down, left, right, up }
+import ./screen { Screen, down, escape, left, right, up }
 
 test "the first bend is announced, and painted on the road, before the car reaches it" {
   var screen = Screen()
@@ -135,8 +135,41 @@ test "the header offers P just where it pauses" {
 }
 
 test "a stray Q or M doesn't end a trip" {
-  expect not Screen("4q").session.has_quit() and Screen("4qq").session.has_quit()
+  expect not Screen("4q").session.has_quit() and not Screen("4qq").session.has_quit()
   expect Screen("4m").app.phase() is :driving and Screen("4pm").app.phase() is :title
+}
+
+test "Q pauses, a second Q asks, and only Y, N and Esc answer" {
+  var screen = Screen("4q", seed: 21)
+  pause = screen.picture()
+  screen.press("y")
+  expect pause.words(1) == "PAUSED" and screen.picture() == pause
+
+  screen.press("q")
+  question = screen.picture()
+  expect question.words(5) == "Quit this trip?" and question.words(12) == "Y quit N or Esc back"
+  for key in ["q", "p", "m", "r", "\r", "d", "j"] {
+    screen.press(key)
+    screen.wait(1)
+    expect screen.picture() == question
+  }
+
+  screen.press(each(escape, "n", "N"))
+  expect screen.picture() == pause and not screen.session.has_quit()
+  screen.press(each("qy", "QY"))
+  expect screen.session.has_quit()
+}
+
+test "one Q quits on the title, and at Grandma's" {
+  expect Screen("q").session.has_quit()
+  var screen = Screen()
+  for _ in Route.all {
+    screen.press("\r")
+    screen.drive_to_stop()
+  }
+
+  screen.press("q")
+  expect screen.session.has_quit()
 }
 
 test "holding Q to leave a replay stops at a question, and the trip is still there" {
@@ -208,7 +241,7 @@ test "a large terminal has the game in its middle" {
 type Step = press(key: u8) | wait | skip(ticks: u8) | drive_to_stop | resize(columns: u8, rows: u8)
 
 test "any keys, at any time and size, leave a screen that can be drawn" (steps: [Step]) {
-  keys = "wasdijkl1234pm\r\r\r"
+  keys = "wasdijkl1234pmqn\r\r\r"
   var screen = Screen()
   for step in steps.first_items(12) {
     match step {
