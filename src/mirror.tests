@@ -1,7 +1,7 @@
 // These tests read the mirror off the screen, and compare it with where the parent is looking.
 import extra/tui
 import ./road { Route }
-import ./screen { Hue, Picture, Screen, hue_of, watch_a_trip }
+import ./screen { Hue, Picture, Screen, hue_of, in_16_colors, watch_a_trip }
 
 table due_sign(gaze: Gaze) -> (Str, Hue) {
   :road    => ("eyes on the road", :gray)
@@ -67,11 +67,6 @@ test "in 16 colors, the mirror's glass and rim are red only in a look" {
     codes = tui.format_runs([run], :ansi16)
     expect (codes.contains(";41m") or codes.contains(";101m")) == (gaze is :mirror)
   }
-}
-
-// What a terminal with 16 colors is sent for a color.
-fn in_16_colors(color: Color) -> Text {
-  tui.format_runs([tui.Run { text: " ", style: tui.Style { background: color } }], :ansi16)
 }
 
 test "in 16 colors, no leg's sky and no child's face has the color of the rim in a look" {

@@ -4,6 +4,7 @@ import extra/term_ui as ui
 import extra/tui { Color, Frame }
 import ./app { App }
 import ./child { Move }
+import ./road { Route }
 import ./sides { Side }
 import ./trip { Trip }
 import ./view
@@ -84,6 +85,19 @@ pub fn Screen.at_first_stop(script: [(Size, Str)]) -> Screen {
   screen
 }
 
+// Drives a trip with no keys as far as a leg's stop, and holds that leg's replay on a frame.
+pub fn Screen.at_replay_frame(route: Route, frame: Size) -> Screen {
+  var screen = Screen(seed: 21)
+  for _ in 0..=Int(route) {
+    screen.press("\r")
+    screen.drive_to_stop()
+  }
+
+  screen.press("r\r")
+  for _ in 0..frame { screen.app.steer_review(:step_on) }
+  screen
+}
+
 fn Screen.frame(edit self) -> Frame {
   edit app = @app
   @session.render((edit provider) => with ui.View = edit provider { view.show(edit app) })
@@ -161,3 +175,15 @@ pub fn hue_of(color: Color) -> Hue {
 pub fn hue_for(child: Side) -> Hue {
   if child is :left { :orange } else { :blue }
 }
+
+// The color that a terminal with only 16 shows instead, where 8 to 15 are the bright ones.
+pub fn in_16_colors(color: Color) -> Color {
+  codes = tui.format_runs([tui.Run { text: " ", style: tui.Style { background: color } }], :ansi16)
+  match codes.trim_prefix("\x1b[0;").cut('m').0.to_int() {
+    some(code) if 40 <= code <= 47 => :numbered(u8(code - 40))
+    some(code) if 100 <= code <= 107 => :numbered(u8(code - 100 + 8))
+    else => panic("{color} isn't sent as one of the 16")
+  }
+}
+
+pub fn is_red_in_16_colors(color: Color) -> Bool { in_16_colors(color) is :numbered(1 | 9) }

@@ -1,7 +1,9 @@
 // A player decides when to lean by the road's colors and arrows, so these tests read both off the
 // screen, and compare them with what the road will do.
 import ./cabin { Cabin }
-import ./screen { Hue, Picture, hue_for, hue_of, watch_a_trip }
+import ./screen {
+  Cell, Hue, Picture, Screen, hue_for, hue_of, in_16_colors, is_red_in_16_colors, watch_a_trip,
+}
 import ./sides { Side }
 
 const markings = Color.numbered(252)
@@ -37,11 +39,16 @@ fn in_sight(leg: Leg) -> List<Stretch> {
   stretches
 }
 
+// Each row of cells has two lines of pixels.
+fn Cell.pixel(self, is_upper: Bool) -> Color {
+  if is_upper and @char == '▀' { @color } else { @background }
+}
+
 // The tarmac in one line of pixels, where line 0 is under the car and line 15 is at the horizon.
 fn Picture.tarmac(self, route: Route, line: Size) -> List<(Int, Color)> {
   var pixels = List<(Int, Color)>()
   for column, cell in @rows[11 - line / 2] {
-    color = if line % 2 == 1 and cell.char == '▀' { cell.color } else { cell.background }
+    color = cell.pixel(is_upper: line % 2 == 1)
     is_ground = scenery_of(route).ground.any(number => color == :numbered(number))
     if not is_ground and color != markings { pixels.push((column, color)) }
   }
@@ -83,6 +90,39 @@ test "the road is painted in the colors and arrows of what it will do, as far as
   })
 
   expect kinds_seen.size == 8
+}
+
+test "in 16 colors, the ground beside a bend or braking isn't the color of any road" {
+  (route, frame, hues) = each(
+    (Route.gorge, 50, [Hue.orange, :gray]),
+    (Route.gorge, 215, [Hue.red, :blue]),
+    (Route.pass, 50, [Hue.blue, :gray]),
+    (Route.orchard, 50, [Hue.orange, :gray]),
+  )
+
+  var screen = Screen.at_replay_frame(route, frame)
+  picture = screen.picture()
+  expect hues.all(hue => picture.road_hues(route).has(hue))
+
+  stretches: [Stretch] = [:straight, :bend(:left, :sharp), :bend(:right, :sharp), :braking]
+  roads = stretches.map(stretch => in_16_colors(:numbered(tarmac_of(stretch))))
+  for row in picture.rows[4..12] {
+    for cell in [row[0], row[79]] {
+      for is_upper in [true, false] { expect not roads.has(in_16_colors(cell.pixel(is_upper))) }
+    }
+  }
+}
+
+test "in 16 colors, only the mirror is red at the top of River Gorge" {
+  var screen = Screen.at_replay_frame(:gorge, 330)
+  picture = screen.picture()
+  expect picture.words(3, 28, 52) == "WATCHING"
+  expect is_red_in_16_colors(picture.rows[3][28].background)
+  for row in picture.rows[1..4] {
+    for cell in row[22..28] + row[52..58] {
+      for is_upper in [true, false] { expect not is_red_in_16_colors(cell.pixel(is_upper)) }
+    }
+  }
 }
 
 test "the road curves the way that the car is turning" {
