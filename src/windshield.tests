@@ -125,6 +125,58 @@ test "in 16 colors, only the mirror is red at the top of River Gorge" {
   }
 }
 
+// The colors that a leg has shown in each part of the windshield.
+data Palette { road: List<Color> = [], ground: List<Color> = [], skyline: List<Color> = [] }
+
+// This goes by where a pixel is, so it doesn't matter which code chose its color.
+fn Palette.add(edit self, leg: Leg, picture: Picture) {
+  for line in 0..ground_lines {
+    Crossing { center, half_width, .. } = crossing(leg.road, leg.tick, line)
+    for column, cell in picture.rows[4 + line / 2] {
+      // An arrow fills both of its cell's pixels, and near the horizon it can overhang the curb.
+      if cell.color == paint.white { continue }
+
+      edit part = if (F64(column) + 0.5 - center).abs() / half_width > 1.0 {
+        @ground
+      } else {
+        @road
+      }
+
+      part.push_unique(cell.pixel(is_upper: line % 2 == 0))
+    }
+  }
+
+  // The mirror hides the middle of the sky and the hills.
+  for row in picture.rows[1..4] {
+    for cell in row[..28] + row[52..] {
+      for is_upper in [true, false] { @skyline.push_unique(cell.pixel(is_upper)) }
+    }
+  }
+}
+
+test "on every leg, the road stands out from the ground, and the hills from the sky" {
+  var palettes = List.filled(Route.all.size, Palette {})
+  watch_a_trip(21, (trip, picture) => {
+    if trip.stop is none { palettes[Int(trip.leg.route)].add(trip.leg, picture) }
+  })
+
+  // A straight, each child's bends, braking and the markings have colors of their own.
+  roads = Set.of(palettes.flat_map(palette => copy palette.road)).keys()
+  expect roads.size == 5 and Set.of(roads.map(color => in_16_colors(color))).size == 5
+
+  for palette in palettes {
+    for ground in palette.ground {
+      for road in roads {
+        expect ground != road and in_16_colors(ground) != in_16_colors(road)
+      }
+    }
+
+    [sky, hills] = palette.skyline else panic("the sky and the hills are {palette.skyline}")
+    expect in_16_colors(hills) != in_16_colors(sky)
+    expect not is_red_in_16_colors(hills) and not is_red_in_16_colors(sky)
+  }
+}
+
 test "the road curves the way that the car is turning" {
   watch_a_trip(2, (trip, picture) => {
     leg = trip.leg
