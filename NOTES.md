@@ -22,6 +22,7 @@
 10. I'm credited with just the strips that the seat shows as mine, on the road and in the replay.
 11. Counting strips never moves anyone, and never changes what they're blamed for.
 12. However often I press Q, it never ends an unfinished trip by itself.
+13. Both children's bends, and braking, always stand out from the ground.
 
 ## Other rules
 - A child holds a strip when they cover 75 or more of its 150 steps as the tick ends, whatever they're
@@ -53,7 +54,9 @@
 - The header offers P only where it pauses: on the road, and at the first two rest stops.
 - A terminal smaller than 80 by 24 pauses the trip, and holds a replay. The menus' keys still work in it.
 - The car drives on as soon as the game is brought back from Ctrl-Z.
-- The mirror is red only during a look, in 16 colors too. No sky and no child's face is that red.
+- On every leg, in 16 colors and in 256, the ground shares no color with a straight, a bend or braking.
+- The mirror is red only during a look, in 16 colors too. There, no sky or hill is dark or bright red,
+  no hill has its sky's color, and no child's face is the rim's red.
 - A rematch is on new roads. Nothing is saved between runs.
 - R opens "What the parent saw" only at a rest stop or at Grandma's, and not in a pause there. It lists
   only the leg just driven, and starts on "Whole leg" each time that it's opened.

@@ -13,13 +13,14 @@ const sky_lines = 6
 const ground_lines = 16
 
 // These are numbers in the terminal's 256 colors. Those in pairs alternate, to show the car's
-// speed. The mirror hangs in the sky, so in 16 colors a sky mustn't turn into one of its rim's.
+// speed. With only 16 colors, browns turn into the red of a look or the yellow of Ada's bends, and
+// blue greens into the cyan of Ben's. Hills need another hue than their sky, and not just a shade.
 data Scenery { sky: u8, hills: u8, ground: [u8; 2], hill_height: F64 }
 
 table scenery_of(route: Route) -> Scenery {
   :orchard => Scenery { sky: 153, hills: 65, ground: [71, 107], hill_height: 1.0 }
-  :gorge   => Scenery { sky: 195, hills: 131, ground: [137, 101], hill_height: 1.7 }
-  :pass    => Scenery { sky: 97, hills: 60, ground: [23, 29], hill_height: 2.3 }
+  :gorge   => Scenery { sky: 195, hills: 103, ground: [65, 108], hill_height: 1.7 }
+  :pass    => Scenery { sky: 97, hills: 236, ground: [22, 28], hill_height: 2.3 }
 }
 
 table tarmac_of(stretch: Stretch) -> u8 {
