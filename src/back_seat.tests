@@ -1,5 +1,7 @@
 // These tests read the seat and the gauges off the screen, and compare them with the game's state.
-import ./screen { Picture, Screen, ada_topples, ben_topples, down, hue_for, hue_of, watch_a_trip }
+import ./screen {
+  Picture, Screen, ada_topples, ben_topples, down, hue_for, hue_of, in_16_colors, watch_a_trip,
+}
 import ./seat { Push }
 import ./sides { Pair }
 
@@ -181,4 +183,12 @@ test "each child is drawn in their own pose, with their elbow as far as they've 
       }
     }
   })
+}
+
+test "in 16 colors, Ada's face isn't the color of her body" {
+  var screen = Screen(seed: 21)
+  picture = screen.picture()
+  (mouth, body) = (picture.rows[16][10], picture.rows[17][10])
+  expect mouth.char == '‿' and body.char == '█'
+  expect in_16_colors(mouth.background) != in_16_colors(body.color)
 }
