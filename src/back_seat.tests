@@ -1,6 +1,8 @@
 // These tests read the seat and the gauges off the screen, and compare them with the game's state.
+import ./road { Route }
 import ./screen {
-  Picture, Screen, ada_topples, ben_topples, down, hue_for, hue_of, in_16_colors, watch_a_trip,
+  Picture, Screen, ada_topples, ben_topples, down, hue_for, hue_of, in_16_colors,
+  is_red_in_16_colors, watch_a_trip,
 }
 import ./seat { Push }
 import ./sides { Pair }
@@ -191,4 +193,38 @@ test "in 16 colors, Ada's face isn't the color of her body" {
   (mouth, body) = (picture.rows[16][10], picture.rows[17][10])
   expect mouth.char == '‿' and body.char == '█'
   expect in_16_colors(mouth.background) != in_16_colors(body.color)
+}
+
+// Hair and bodies are drawn on the upholstery, and each face is a patch of 5 by 2 cells.
+fn expect_clear_faces(picture: Picture) {
+  cells = picture.rows[14..19].flat_map(row => copy row[2..78])
+  faces = cells.filter(cell => cell.background != upholstery).map(cell => cell.background)
+  figures = cells.filter(cell => cell.background == upholstery and cell.char is not ' ' | '┊')
+  expect faces.size == 20 and not figures.is_empty()
+  for face in Set.of(faces) {
+    expect not is_red_in_16_colors(face)
+    expect figures.all(cell => in_16_colors(cell.color) != in_16_colors(face))
+  }
+}
+
+test "in 16 colors, no face is red or the color of a body or hair, in any pose" {
+  var frame = Frame.new((80, 24))
+  stance = each(Stance.all)
+  paint.fill_rows(edit frame, 0, 24, upholstery)
+  for side in Side.all { draw_child(edit frame, side, 0, pose_of(stance)) }
+  expect_clear_faces(Picture.of(frame))
+}
+
+test "in 16 colors, the faces are clear on the title, and on each leg's road, stop and replay" {
+  var screen = Screen("", seed: 21)
+  expect_clear_faces(screen.picture())
+  screen.press("4")
+  for _ in Route.all {
+    expect_clear_faces(screen.picture())
+    screen.drive_to_stop()
+    expect_clear_faces(screen.picture())
+    screen.press("r\r")
+    expect_clear_faces(screen.picture())
+    screen.press("qq\r")
+  }
 }

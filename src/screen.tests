@@ -143,9 +143,11 @@ pub fn watch_a_trip(seed: Int, look: fn(Trip, Picture)) {
 pub data Cell { char: Char, color: Color, background: Color }
 pub data Picture { rows: List<List<Cell>> }
 
-pub fn Screen.picture(edit self) -> Picture {
+pub fn Screen.picture(edit self) -> Picture { Picture.of(@frame()) }
+
+pub fn Picture.of(frame: Frame) -> Picture {
   Picture {
-    rows: @frame().runs().map(runs => runs.flat_map(run => run.text.char_list()
+    rows: frame.runs().map(runs => runs.flat_map(run => run.text.char_list()
       .map(char => Cell { char, color: run.style.color, background: run.style.background }))),
   }
 }
