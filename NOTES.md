@@ -55,8 +55,9 @@
 - A terminal smaller than 80 by 24 pauses the trip, and holds a replay. The menus' keys still work in it.
 - The car drives on as soon as the game is brought back from Ctrl-Z.
 - On every leg, in 16 colors and in 256, the ground shares no color with a straight, a bend or braking.
-- The mirror is red only during a look, in 16 colors too. There, no sky or hill is dark or bright red,
-  no hill has its sky's color, and no child's face is the rim's red.
+- The mirror is red only during a look, in 16 colors too. There, no sky, hill or child's face is dark
+  or bright red, and no hill has its sky's color.
+- In 16 colors the children's faces are white, so that neither is the color of a body or hair.
 - A rematch is on new roads. Nothing is saved between runs.
 - R opens "What the parent saw" only at a rest stop or at Grandma's, and not in a pause there. It lists
   only the leg just driven, and starts on "Whole leg" each time that it's opened.

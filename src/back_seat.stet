@@ -1,8 +1,9 @@
 // Draws the two children on their seat, and their gauges.
+import colors { ColorSupport }
 import extra/tui { Color, Frame }
 import ./cabin { Cabin }
 import ./child { Stance, max_puff }
-import ./paint { bold, color_of, ink, name_of, put_bar, screen_columns, skin, upholstery }
+import ./paint { bold, color_of, ink, name_of, put_bar, screen_columns, upholstery }
 import ./parent { patience }
 import ./seat { Seat, strip_count, strip_width }
 import ./sides { Side }
@@ -16,6 +17,12 @@ const own_seat_columns = (screen_columns - strip_count * strip_columns) / 2
 const body_columns = 11
 
 const cushion = Color.numbered(240)
+
+// With only 16 colors, a skin tone turns into the red of a look or the yellow of Ada's body or
+// hair.
+fn skin_in(palette: ColorSupport) -> Color {
+  if palette is :ansi16 { :white } else { :numbered(222) }
+}
 
 // A pose is drawn for the left child, and flipped for the right. `tilt` moves the head toward the
 // sibling.
@@ -31,12 +38,13 @@ table pose_of(stance: Stance) -> Pose {
   :scolded    => Pose { tilt: -1, eyes: " ; ; ", mouth: "  ~  ", body: ["  ▄█████▄  ", "  ▀█████▀  "] }
 }
 
-pub fn draw(edit frame: Frame, cabin: Cabin) {
+pub fn draw(edit frame: Frame, cabin: Cabin, palette: ColorSupport) {
   paint.fill_rows(edit frame, head_row - 1, cushion_row - head_row + 1, upholstery)
   draw_seams(edit frame)
   draw_strips(edit frame, cabin.seat)
   for side in Side.all {
-    draw_child(edit frame, side, cabin.seat.reach.of(side), pose_of(cabin.children.of(side).stance))
+    pose = pose_of(cabin.children.of(side).stance)
+    draw_child(edit frame, side, cabin.seat.reach.of(side), pose, skin_in(palette))
   }
 }
 
@@ -63,7 +71,7 @@ fn draw_strips(edit frame: Frame, seat: Seat) {
 }
 
 // The child's elbow is at their reach.
-fn draw_child(edit frame: Frame, side: Side, reach: Size, pose: Pose) {
+fn draw_child(edit frame: Frame, side: Side, reach: Size, pose: Pose, skin: Color) {
   elbow = own_seat_columns + reach * strip_columns / strip_width
   column = if side is :left { elbow - body_columns } else { screen_columns - elbow }
   for row, line in pose.body {

@@ -188,7 +188,7 @@ test "each child is drawn in their own pose, with their elbow as far as they've 
 }
 
 test "in 16 colors, Ada's face isn't the color of her body" {
-  var screen = Screen(seed: 21)
+  var screen = Screen(seed: 21, palette: :ansi16)
   picture = screen.picture()
   (mouth, body) = (picture.rows[16][10], picture.rows[17][10])
   expect mouth.char == '‿' and body.char == '█'
@@ -211,12 +211,15 @@ test "in 16 colors, no face is red or the color of a body or hair, in any pose" 
   var frame = Frame.new((80, 24))
   stance = each(Stance.all)
   paint.fill_rows(edit frame, 0, 24, upholstery)
-  for side in Side.all { draw_child(edit frame, side, 0, pose_of(stance)) }
+  for side in Side.all {
+    draw_child(edit frame, side, 0, pose_of(stance), skin_in(:ansi16))
+  }
+
   expect_clear_faces(Picture.of(frame))
 }
 
 test "in 16 colors, the faces are clear on the title, and on each leg's road, stop and replay" {
-  var screen = Screen("", seed: 21)
+  var screen = Screen("", seed: 21, palette: :ansi16)
   expect_clear_faces(screen.picture())
   screen.press("4")
   for _ in Route.all {

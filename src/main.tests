@@ -2,6 +2,8 @@
 import sockets { FakeSignals }
 import system { FakeEnv, FakeLog, FakeStdin, FakeStdout }
 import unix { FakeTerminal }
+import extra/tui { Color }
+import ./screen { Picture }
 
 with Env = FakeEnv.new(),
   Log = FakeLog.new(),
@@ -81,4 +83,17 @@ test "a seed repeats its game, and another seed gives another" {
   first = drawn_with("7")
   expect drawn_with("7") == first
   expect drawn_with("8") != first
+}
+
+test "the faces are white in 16 colors, and a skin tone in more" {
+  run_as_written()
+  (term, skin) = each(("xterm", Color.white), ("xterm-256color", Color.numbered(222)))
+  Env.vars["TERM"] = term
+  Stdin.after(1s, "q")
+  expect main() == 0
+
+  var pane = tui.Pane.new(80, 24, 0)
+  _ = pane.push(Stdout.out[..Stdout.out.find_bytes("Q quit") else panic("there's no title")])
+  mouth = Picture.of(pane.frame(0)).rows[16][10]
+  expect mouth.char == '‿' and mouth.background == skin
 }

@@ -70,7 +70,7 @@ test "in 16 colors, the mirror's glass and rim are red only in a look" {
 }
 
 test "in 16 colors, no leg's sky and no child's face has the color of the rim in a look" {
-  var screen = Screen(seed: 21)
+  var screen = Screen(seed: 21, palette: :ansi16)
   for route in Route.all {
     while screen.trip().leg.gaze() is not :mirror { screen.app.advance() }
     picture = screen.picture()

@@ -12,7 +12,6 @@ pub const gray = Color.numbered(245)
 pub const white = Color.numbered(255)
 pub const red = Color.numbered(203)
 pub const yellow = Color.numbered(226)
-pub const skin = Color.numbered(222)  // Anything pinker is red in a terminal with 16 colors.
 pub const green = Color.numbered(114)
 
 pub fn name_of(child: Side) -> Str {

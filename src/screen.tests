@@ -1,4 +1,5 @@
 // Helpers that play the game with no terminal, and read its screen as a player would.
+import colors { ColorSupport }
 import random
 import extra/term_ui as ui
 import extra/tui { Color, Frame }
@@ -16,11 +17,16 @@ pub const left = "\x1b[D"
 pub const escape = "\x1b"
 
 // The game on a terminal of its own.
-pub data Screen { app: App, session: ui.Session }
+pub data Screen { app: App, session: ui.Session, palette: ColorSupport }
 
 // By default, it starts a game between friends.
-pub fn Screen.new(keys: Str = "4", size: (Int, Int) = (80, 24), seed: Int = 1) -> Screen {
-  var screen = Screen { app: App(seed), session: ui.Session.new(size) }
+pub fn Screen.new(
+  keys: Str = "4",
+  size: (Int, Int) = (80, 24),
+  seed: Int = 1,
+  palette: ColorSupport = :ansi256,
+) -> Screen {
+  var screen = Screen { app: App(seed), session: ui.Session.new(size), palette }
   screen.press(keys)
   screen
 }
@@ -86,8 +92,8 @@ pub fn Screen.at_first_stop(script: [(Size, Str)]) -> Screen {
 }
 
 // Drives a trip with no keys as far as a leg's stop, and holds that leg's replay on a frame.
-pub fn Screen.at_replay_frame(route: Route, frame: Size) -> Screen {
-  var screen = Screen(seed: 21)
+pub fn Screen.at_replay_frame(route: Route, frame: Size, palette: ColorSupport) -> Screen {
+  var screen = Screen(seed: 21, palette: palette)
   for _ in 0..=Int(route) {
     screen.press("\r")
     screen.drive_to_stop()
@@ -100,7 +106,8 @@ pub fn Screen.at_replay_frame(route: Route, frame: Size) -> Screen {
 
 fn Screen.frame(edit self) -> Frame {
   edit app = @app
-  @session.render((edit provider) => with ui.View = edit provider { view.show(edit app) })
+  palette = @palette
+  @session.render((edit provider) => with ui.View = edit provider { view.show(edit app, palette) })
 }
 
 pub fn Screen.text(edit self) -> Text { @frame().text() }

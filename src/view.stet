@@ -1,4 +1,5 @@
 // What the screen shows, and what each key does.
+import colors { ColorSupport }
 import extra/term_ui as ui
 import extra/tui { Frame, Key }
 import ./app { App, Game, Opponent }
@@ -35,7 +36,7 @@ table move_for(key: Key) -> (Side, Move)? {
 }
 
 // This runs again after every key or timer, so the state changes only inside a handler.
-pub fn show(edit app: App) {
+pub fn show(edit app: App, palette: ColorSupport) {
   ui.intercept_keys(event => {
     :key(key, :plain | :shift) = event else return false
     press(edit app, without_caps_lock(key))
@@ -60,7 +61,7 @@ pub fn show(edit app: App) {
     }
 
     if fits {
-      ui.canvas((edit frame) => draw_centered(edit frame, picture(app)))
+      ui.canvas((edit frame) => draw_centered(edit frame, picture(app, palette)))
     } else {
       ui.text(
         "The back seat needs {screen_columns} by {screen_rows} cells, and this terminal has {columns} by {rows}. Enlarge it, or press Ctrl-C to quit."
@@ -167,13 +168,13 @@ fn press(edit app: App, key: Key) {
   }
 }
 
-fn picture(app: App) -> Frame {
+fn picture(app: App, palette: ColorSupport) -> Frame {
   var frame = Frame.new((screen_columns, screen_rows))
   paint.fill_rows(edit frame, 0, screen_rows, paint.black)
   if app.game is some(game) {
-    draw_game(edit frame, game)
+    draw_game(edit frame, game, palette)
   } else {
-    back_seat.draw(edit frame, Cabin())
+    back_seat.draw(edit frame, Cabin(), palette)
     cards.draw_title(edit frame)
   }
 
@@ -182,12 +183,14 @@ fn picture(app: App) -> Frame {
   frame
 }
 
-fn draw_game(edit frame: Frame, game: Game) {
-  if game.review?.replay is some(replay) { return draw_replay(edit frame, game.trip, replay) }
+fn draw_game(edit frame: Frame, game: Game, palette: ColorSupport) {
+  if game.review?.replay is some(replay) {
+    return draw_replay(edit frame, game.trip, replay, palette)
+  }
 
   leg = game.trip.leg
   draw_header(edit frame, leg, leg.tick)
-  draw_cabin(edit frame, leg.cabin, game.trip.treats)
+  draw_cabin(edit frame, leg.cabin, game.trip.treats, palette)
   if game.pause is some(pause) {
     match pause {
       :waiting => cards.draw_pause(edit frame)
@@ -204,22 +207,20 @@ fn draw_game(edit frame: Frame, game: Game) {
 }
 
 // The stop has been paid by now, so the gauges show the treats that were brought to it.
-fn draw_replay(edit frame: Frame, trip: Trip, replay: Replay) {
+fn draw_replay(edit frame: Frame, trip: Trip, replay: Replay, palette: ColorSupport) {
   accounts = trip.stop else panic("a leg is only replayed at its stop")
   driven = trip.leg.past[replay.frame]
   draw_header(edit frame, trip.leg, replay.frame)
-  draw_cabin(edit frame, driven.cabin, Pair {
-    left: accounts.left.brought,
-    right: accounts.right.brought,
-  })
+  brought = Pair { left: accounts.left.brought, right: accounts.right.brought }
+  draw_cabin(edit frame, driven.cabin, brought, palette)
 
   windshield.draw(edit frame, trip.leg, replay.frame)
   mirror.draw(edit frame, driven.gaze, driven.cabin)
   review_screens.mark_replay(edit frame, replay, driven.figures)
 }
 
-fn draw_cabin(edit frame: Frame, cabin: Cabin, treats: Pair<Size>) {
-  back_seat.draw(edit frame, cabin)
+fn draw_cabin(edit frame: Frame, cabin: Cabin, treats: Pair<Size>, palette: ColorSupport) {
+  back_seat.draw(edit frame, cabin, palette)
   for side in Side.all {
     back_seat.draw_gauges(edit frame, side, cabin, treats.of(side))
   }

@@ -100,7 +100,7 @@ test "in 16 colors, the ground beside a bend or braking isn't the color of any r
     (Route.orchard, 50, [Hue.orange, :gray]),
   )
 
-  var screen = Screen.at_replay_frame(route, frame)
+  var screen = Screen.at_replay_frame(route, frame, :ansi16)
   picture = screen.picture()
   expect hues.all(hue => picture.road_hues(route).has(hue))
 
@@ -114,7 +114,7 @@ test "in 16 colors, the ground beside a bend or braking isn't the color of any r
 }
 
 test "in 16 colors, only the mirror is red at the top of River Gorge" {
-  var screen = Screen.at_replay_frame(:gorge, 330)
+  var screen = Screen.at_replay_frame(:gorge, 330, :ansi16)
   picture = screen.picture()
   expect picture.words(3, 28, 52) == "WATCHING"
   expect is_red_in_16_colors(picture.rows[3][28].background)
@@ -126,10 +126,10 @@ test "in 16 colors, only the mirror is red at the top of River Gorge" {
 }
 
 // The colors that a leg has shown in each part of the windshield.
-data Palette { road: List<Color> = [], ground: List<Color> = [], skyline: List<Color> = [] }
+data Swatches { road: List<Color> = [], ground: List<Color> = [], skyline: List<Color> = [] }
 
 // This goes by where a pixel is, so it doesn't matter which code chose its color.
-fn Palette.add(edit self, leg: Leg, picture: Picture) {
+fn Swatches.add(edit self, leg: Leg, picture: Picture) {
   for line in 0..ground_lines {
     Crossing { center, half_width, .. } = crossing(leg.road, leg.tick, line)
     for column, cell in picture.rows[4 + line / 2] {
@@ -155,23 +155,23 @@ fn Palette.add(edit self, leg: Leg, picture: Picture) {
 }
 
 test "on every leg, the road stands out from the ground, and the hills from the sky" {
-  var palettes = List.filled(Route.all.size, Palette {})
+  var legs = List.filled(Route.all.size, Swatches {})
   watch_a_trip(21, (trip, picture) => {
-    if trip.stop is none { palettes[Int(trip.leg.route)].add(trip.leg, picture) }
+    if trip.stop is none { legs[Int(trip.leg.route)].add(trip.leg, picture) }
   })
 
   // A straight, each child's bends, braking and the markings have colors of their own.
-  roads = Set.of(palettes.flat_map(palette => copy palette.road)).keys()
+  roads = Set.of(legs.flat_map(shown => copy shown.road)).keys()
   expect roads.size == 5 and Set.of(roads.map(color => in_16_colors(color))).size == 5
 
-  for palette in palettes {
-    for ground in palette.ground {
+  for shown in legs {
+    for ground in shown.ground {
       for road in roads {
         expect ground != road and in_16_colors(ground) != in_16_colors(road)
       }
     }
 
-    [sky, hills] = palette.skyline else panic("the sky and the hills are {palette.skyline}")
+    [sky, hills] = shown.skyline else panic("the sky and the hills are {shown.skyline}")
     expect in_16_colors(hills) != in_16_colors(sky)
     expect not is_red_in_16_colors(hills) and not is_red_in_16_colors(sky)
   }
