@@ -130,6 +130,12 @@ pub fn Screen.wait(edit self, ticks: Size) {
   }
 }
 
+// Lets time pass while the game can't run, as if its terminal or its process were stopped.
+pub fn Screen.hold_up(edit self, time: Duration) {
+  @session.advance(time)
+  _ = @text()
+}
+
 // Plays a whole trip between friends who move at random. It shows `look` the screen about twice a
 // second, and at each rest stop.
 pub fn watch_a_trip(seed: Int, look: fn(Trip, Picture)) {

@@ -233,6 +233,23 @@ test "a terminal that's too small pauses the trip until the player is ready" {
   expect screen.text().contains("PAUSED")
 }
 
+test "a game that's held up pauses, but not for time spent in a pause or at a stop" {
+  var screen = Screen(seed: 21)
+  screen.wait(30)
+  screen.hold_up(3s)
+  expect screen.text().contains("PAUSED") and screen.trip().leg.tick == 30
+
+  screen.hold_up(5s)
+  screen.press("\r")
+  screen.wait(791)
+  expect screen.picture().words(4) == "territory 192 territory 383"
+
+  screen.hold_up(5s)
+  screen.press("\r")
+  screen.wait(10)
+  expect screen.text().contains("2/3 River Gorge") and screen.trip().leg.tick == 10
+}
+
 test "a large terminal has the game in its middle" {
   var screen = Screen(size: (100, 30))
   expect screen.text().lines()[3].starts_with(" ".repeat(12) + "1/3 Orchard Lane")
