@@ -206,6 +206,12 @@ test "a frame's figures are there after the look is over, but with no blame" {
   expect screen.figures().1 == "moved 65, car 30, blame 0"
 }
 
+test "a replay that's held up plays on" {
+  var screen = replaying(lean_in_a_look)
+  screen.hold_up(3s)
+  expect screen.status() == "1.6 s, frame 32, 1/4 speed"
+}
+
 test "a terminal that's too small holds the replay until Space, however briefly it shrank" {
   var screen = replaying(lean_in_a_look)
   screen.wait(36)
