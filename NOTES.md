@@ -23,6 +23,7 @@
 11. Counting strips never moves anyone, and never changes what they're blamed for.
 12. However often I press Q, it never ends an unfinished trip by itself.
 13. Both children's bends, and braking, always stand out from the ground.
+14. Pausing, for any reason, never changes where we are or what we've earned.
 
 ## Other rules
 - A child holds a strip when they cover 75 or more of its 150 steps as the tick ends, whatever they're
@@ -53,7 +54,10 @@
   Esc goes back to the pause. Q quits at once on the title and at Grandma's, and Ctrl-C does anywhere.
 - The header offers P only where it pauses: on the road, and at the first two rest stops.
 - A terminal smaller than 80 by 24 pauses the trip, and holds a replay. The menus' keys still work in it.
-- The car drives on as soon as the game is brought back from Ctrl-Z.
+- When 0.4 seconds or more pass on the road with no tick, the game pauses instead of driving the next.
+  That's counted from the last tick, or from when the car set off or resumed if that was later. A replay
+  that's held up plays on.
+- Ctrl-Z isn't a hold-up. The car drives on as soon as the game is brought back from it.
 - On every leg, in 16 colors and in 256, the ground shares no color with a straight, a bend or braking.
 - The mirror is red only during a look, in 16 colors too. There, no sky, hill or child's face is dark
   or bright red, and no hill has its sky's color.

@@ -21,6 +21,10 @@ import ./windshield
 
 const tick_time = 1s / ticks_per_second
 
+// A gap this long between ticks pauses the trip. It has to be under the half second for which
+// term_ui waits on a stalled terminal, since after that its timers run on as usual.
+const held_up_time = 400ms
+
 // Each child leans with the key that points at their sibling. A terminal doesn't report a key's
 // release, and repeats only one held key, so a move lasts until the next one.
 table move_for(key: Key) -> (Side, Move)? {
@@ -46,9 +50,16 @@ pub fn show(edit app: App, palette: ColorSupport) {
   ui.with_size((columns, rows) => {
     fits = columns >= screen_columns and rows >= screen_rows
 
-    // Nobody can play what they can't see, so shrinking the terminal pauses the trip.
-    if app.phase() is :driving and ui.every("tick", tick_time) {
-      if fits { app.advance() } else { app.pause() }
+    // Nobody can play what they can't see, so a hold-up or a small terminal pauses the trip. Both
+    // timers are dropped off the road, and the first starts again with each tick's new name.
+    if app.phase() is :driving and app.game?.trip.leg.tick is some(tick) {
+      is_held_up = ui.after("held up at {tick}", held_up_time)
+      is_tick_due = ui.every("tick", tick_time)
+      if is_held_up or (is_tick_due and not fits) {
+        app.pause()
+      } else if is_tick_due {
+        app.advance()
+      }
     }
 
     // Holding a replay again changes nothing, so that needn't wait for a handler.
