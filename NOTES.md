@@ -38,7 +38,7 @@
   then, or during a retreat or a topple, are ignored. If a topple takes their last puff, they're winded
   when it ends. A scolding takes the place of either.
 - A child is off balance after leaning on a brace for 0.3 seconds. A topple that the parent doesn't see
-  wins ground, and costs about half of their puff.
+  wins ground, if any is left, and costs about half of their puff.
 - Later legs have sharper bends, more glances and shorter warnings.
 - A rest stop resets places, puff and blame, so blame short of a scolding is forgiven. Docking can take
   treats from earlier stops.

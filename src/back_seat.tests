@@ -231,3 +231,32 @@ test "in 16 colors, the faces are clear on the title, and on each leg's road, st
     screen.press("qq\r")
   }
 }
+
+test "a child who's trapped with the whole seat has nowhere to fall, and only loses puff" {
+  script: [(Size, Str)] = [
+    (144, "d"),
+    (199, "w"),
+    (218, "d"),
+    (239, "w"),
+    (329, "d"),
+    (349, "k"),
+    (355, "l"),
+  ]
+
+  var screen = Screen(seed: 22)
+  screen.drive_until(356, script)
+  puff = screen.trip().leg.cabin.children.left.puff
+  expect screen.text().contains("Ada   toppling") and screen.text().contains("WATCHING")
+  while screen.text().contains("Ada   toppling") {
+    screen.wait(1)
+    expect screen.picture().strips() == "A".repeat(16) and screen.trip().leg.cabin.blame.left == 0
+  }
+
+  expect screen.trip().leg.cabin.children.left.puff < puff
+  screen.drive_to_stop()
+  picture = screen.picture()
+  expect picture.words(4) == "territory 7,336 territory 153"
+  expect picture.words(8) == "treats 11 treats 0"
+  screen.press("r")
+  expect screen.text().contains("The parent saw nothing.")
+}
