@@ -1,9 +1,10 @@
 # Notes
 
 ## Open questions
-- Who holds a strip when the children are pressed together at its very middle, 75 steps each? The ticket
-  "Half a strip is enough" would give it to both, which rule 1 forbids, and giving it to one seat would
-  break rule 5. So for now it's nobody's, and that's the one case where 75 steps aren't enough.
+- Should M in a pause ask first, as Q now does? It still leaves the trip at once, and it's next to Ben's
+  keys, so one slip just after the game has paused by itself would lose the trip.
+- Should P or Esc resume a game that paused by itself? They do, as in any pause. So a P that was pressed
+  at a frozen screen, to pause it, drives on as soon as the screen is back.
 
 ## Rules that must always hold
 1. A strip of seat is never mine and my sibling's in the same tick.
