@@ -129,14 +129,20 @@ fn press(edit app: App, key: Key) {
 
   claim if move_for(key) is not none { ui.quit never called }
 
-  // An unfinished trip is only ever quit by Y, and only ever left by M in a pause. So no other key
-  // can lose it, however often it's pressed.
+  // Only Y can quit an unfinished trip, so no other key does, however often it's pressed.
   claim if (old app).game is some(before) and not before.trip.is_over() {
     if key != :char('y') { ui.quit never called }
   }
 
+  // Off the road, only M in a pause can lose one, and only Enter at a stop can take it further. So
+  // pausing and resuming leave the trip and the computer just as they were.
   claim if (old app).game is some(before) and not before.trip.is_over() {
-    app.game is not none or ((old app).phase() is :paused and key == :char('m'))
+    match ((old app).phase(), key) {
+      (:driving, _) => app.game?.rival == before.rival
+      (:paused, :char('m')) => app.game is none
+      (:resting, :enter) => app.game?.trip.treats == before.trip.treats
+      else => app.game?.trip == before.trip and app.game?.rival == before.rival
+    }
   }
 
   claim if key == :char('q') { app.game?.trip == (old app).game?.trip }
