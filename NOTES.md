@@ -1,39 +1,31 @@
 # Notes
 
-## Open questions
-- Should M in a pause ask first, as Q now does? It still leaves the trip at once, and it's next to Ben's
-  keys, so one slip just after the game has paused by itself would lose the trip.
-- Should P or Esc resume a game that paused by itself? They do, as in any pause. So a P that was pressed
-  at a frozen screen, to pause it, drives on as soon as the screen is back.
+There are no open questions.
 
 ## Rules that must always hold
 1. A strip of seat is never mine and my sibling's in the same tick.
 2. I'm never blamed while the parent isn't looking, and I get a warning before each look.
 3. I'm blamed for just the distance that I moved beyond what the car would have moved me.
 4. If I don't lean, I'm never blamed, whatever my sibling or the road does.
-5. We both get the same road and the same rules, so neither seat is the better one, and the computer
-   sees nothing that I can't.
-6. At a rest stop I'm credited with every strip that I held, and docked only for my own blame. I never
-   owe treats.
+5. We both get the same road and the same rules, so neither seat is the better one. The computer sees
+   nothing that I can't and is never given the trip's seed, and nothing shows either of us a look that's
+   still to come.
+6. I'm credited with just the strips that the seat shows as mine, on the road and in the replay. A rest
+   stop counts them all, and docks me only for my own blame. I never owe treats.
 7. The replay shows just what happened, and my incidents add up to exactly my blame and scoldings for
    that leg.
-8. Looking back changes nothing: not the treats, the later roads and looks, nor the computer's play.
-9. Nothing shows a look that's still to come, to me or to the computer, which is never given the
-   trip's seed.
-10. I'm credited with just the strips that the seat shows as mine, on the road and in the replay.
-11. Counting strips never moves anyone, and never changes what they're blamed for.
-12. However often I press Q, it never ends an unfinished trip by itself.
-13. Both children's bends, and braking, always stand out from the ground.
-14. Pausing, for any reason, never changes where we are or what we've earned.
+8. Looking back, or pausing for any reason, changes nothing: not where we are, what we've earned, the
+   later roads and looks, nor the computer's play.
+9. However often I press Q, it never ends an unfinished trip by itself.
+10. Both children's bends, and braking, always stand out from the ground. On every leg, in 16 colors and
+    in 256, it shares no color with a straight, a bend or braking.
 
 ## Other rules
-- A child holds a strip when they cover 75 or more of its 150 steps as the tick ends, whatever they're
-  doing and whichever way they're moving. A strip of which both cover exactly 75 is nobody's.
+**Moves and blame**
 - Only movement toward the sibling is blamed. So a retreat never is, nor holding still against a bend,
   nor a shove that moves nothing, as against a brace or an equal lean.
 - The car's excuse is the slide of a loose bag, which is more than a sitting child's. It moves nobody
   past either end of the middle seat.
-- Braking pushes both children toward the middle, and excuses both.
 - A child who sits drifts slowly back toward their own seat, and still slides a little with the car.
 - A child who runs out of puff is winded for 1.5 seconds, and a scolding lasts as long. Keys pressed
   then, or during a retreat or a topple, are ignored. If a topple takes their last puff, they're winded
@@ -41,38 +33,41 @@
 - A child is off balance after leaning on a brace for 0.3 seconds. A topple that the parent doesn't see
   wins ground, if any is left, and costs about half of their puff.
 - Later legs have sharper bends, more glances and shorter warnings.
+
+**Strips and treats**
+- Strips are counted as a tick ends, whatever a child is doing and whichever way they're moving.
+- The strips held on average are shown rounded down to a tenth. They're paid to the nearest whole one,
+  and a half is rounded up. Equal territory earns neither child the bonus.
 - A rest stop resets places, puff and blame, so blame short of a scolding is forgiven. Docking can take
   treats from earlier stops.
+
+**Keys and pauses**
+- Ben's keys do nothing on the road while the computer plays him.
+- Shift and Caps Lock change no key, since one player's would act on the other's keys too.
+- P, Esc and Q pause only on the road and at the first two rest stops, and the header offers P just there.
+- M in a pause leaves the trip at once. P and Esc resume any pause, including one that the game made by
+  itself.
+- Q quits at once on the title and at Grandma's, and Ctrl-C does anywhere.
+- A terminal smaller than 80 by 24 pauses the trip, and holds a replay. The menus' keys still work in it.
+- A hold-up's 0.4 seconds are counted from the last tick, or from when the car set off or resumed if that
+  was later, and the game pauses instead of driving the next tick. A replay that's held up plays on.
+- Ctrl-Z isn't a hold-up. The car drives on as soon as the game is brought back from it.
+- A rematch is on new roads. Nothing is saved between runs.
+
+**The screen**
 - A bar is empty only at nothing, and full only at the whole. So the blame bar is never seen full: the
   step that would fill it is a scolding, and it starts again.
-- The strips held on average are shown rounded down to a tenth. They're paid to the nearest whole one,
-  and a half is rounded up.
-- Equal territory earns neither child the bonus, and equal treats at the end are a tie.
-- The computer always plays Ben, and Ben's keys then do nothing on the road. It may read exact places
-  and puff, which the screen rounds.
-- Shift and Caps Lock change no key, since one player's would act on the other's keys too.
-- Q pauses on the road and at the first two rest stops, and in a pause it asks "Quit this trip?". N or
-  Esc goes back to the pause. Q quits at once on the title and at Grandma's, and Ctrl-C does anywhere.
-- The header offers P only where it pauses: on the road, and at the first two rest stops.
-- A terminal smaller than 80 by 24 pauses the trip, and holds a replay. The menus' keys still work in it.
-- When 0.4 seconds or more pass on the road with no tick, the game pauses instead of driving the next.
-  That's counted from the last tick, or from when the car set off or resumed if that was later. A replay
-  that's held up plays on.
-- Ctrl-Z isn't a hold-up. The car drives on as soon as the game is brought back from it.
-- On every leg, in 16 colors and in 256, the ground shares no color with a straight, a bend or braking.
 - The mirror is red only during a look, in 16 colors too. There, no sky, hill or child's face is dark
   or bright red, and no hill has its sky's color.
 - In 16 colors the children's faces are white, so that neither is the color of a body or hair.
-- A rematch is on new roads. Nothing is saved between runs.
-- R opens "What the parent saw" only at a rest stop or at Grandma's, and not in a pause there. It lists
-  only the leg just driven, and starts on "Whole leg" each time that it's opened.
+
+**Looking back**
+- The list starts on "Whole leg" each time that it's opened, and keeps its row through a replay.
 - An incident is one child's blamed ticks in one look, and its figures leave out the ticks between them.
   It says "toppled" if any of them was a topple. Rows go by first blamed tick, with Ada first in a tie.
 - Ticks count from 0, times are rounded down to a tenth of a second, and steps count toward the sibling.
-- An incident is replayed at quarter speed, from 20 ticks before its first blamed tick to 20 after its
-  last, within the leg. The whole leg is replayed at full speed.
+- An incident is replayed from 20 ticks before its first blamed tick to 20 after its last, within the leg.
 - A replay's frame N is the moment that tick N began, with the moves made for it and the treats that the
   children had then. Its figures are what that tick did, seen or not.
 - A replay holds on its last frame, where Space starts it again. A step holds it, and stops at its ends.
-- In the list and the replay, Esc or Q goes back one screen, and the list keeps its row through a replay.
-  No key there drives on, pauses or leaves the game, and I, J, K and L do nothing.
+- In the list and the replay, no key pauses or leaves the trip, and I, J, K and L do nothing.
