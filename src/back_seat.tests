@@ -187,6 +187,21 @@ test "each child is drawn in their own pose, with their elbow as far as they've 
   })
 }
 
+// The eyes are on a face, which is all of their row that isn't drawn on the upholstery.
+fn Picture.eyes(self) -> List<Text> {
+  faces =
+    @rows[15].chunks_by(cell => cell.background).filter(run => run[0].background != upholstery)
+  faces.map(face => Text(face.map(cell => "{cell.char}").join("").trim()))
+}
+
+test "children who lean glare at each other, and both screw up their eyes to brace" {
+  var screen = Screen(seed: 21)
+  screen.press("dj")
+  expect screen.picture().eyes() == ["¬ ¬", "⌐ ⌐"]
+  screen.press("sk")
+  expect screen.picture().eyes() == ["> <", "> <"]
+}
+
 test "in 16 colors, Ada's face isn't the color of her body" {
   var screen = Screen(seed: 21, palette: :ansi16)
   picture = screen.picture()

@@ -114,3 +114,15 @@ test "a prompt is clear of the seat and the children's heads" {
     expect picture.rows[13].all(cell => cell.char == ' ' and cell.background == paint.upholstery)
   }
 }
+
+test "each stop has its own heading, and names the leg that comes next" {
+  var screen = Screen.at_first_stop([])
+  screen.press("\r")
+  screen.drive_to_stop()
+  expect screen.picture().words(1) == "REST STOP: THE LAST GAS FOR 50 MILES"
+  expect screen.picture().words(12)
+    == "Press Enter to drive on to Goat Pass, or R for what the parent saw"
+  screen.press("\r")
+  screen.drive_to_stop()
+  expect screen.picture().words(1) == "WE'RE HERE: GRANDMA'S HOUSE"
+}

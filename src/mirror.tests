@@ -58,6 +58,28 @@ test "the parent names just the children who are being scolded" {
   expect named.size == 4
 }
 
+test "the parent has four sayings, and then starts again" {
+  script: [(Size, Str)] = [(51, "d"), (201, "d"), (363, "d"), (454, "d"), (750, "d")]
+  var screen = Screen(seed: 21)
+  for (ticks, words) in [
+    (62, "Ada, I saw that. Back to your side!"),
+    (211, "Ada, that was NOT the bend."),
+    (373, "Ada, don't make me stop this car."),
+    (464, "Ada, I have a mirror, you know."),
+    (787, "Ada, I saw that. Back to your side!"),
+  ] {
+    screen.drive_until(ticks - 1, script)
+    expect screen.picture().words(13, 2, 78) == ""
+    screen.drive_until(ticks, script)
+    expect screen.picture().words(13, 2, 78) == "\"{words}\""
+  }
+
+  screen.drive_to_stop()
+  stop = screen.picture()
+  expect stop.words(4) == "territory 389 territory 383"
+  expect stop.words(7, 0, 40) == "5 scoldings -2" and stop.words(8, 0, 40) == "treats 0"
+}
+
 test "in 16 colors, the mirror's glass and rim are red only in a look" {
   gaze = each(Gaze.all)
   var frame = Frame.new((80, 24))

@@ -323,3 +323,70 @@ test "any keys, at any time and size, leave a screen that can be drawn" (steps: 
   screen.resize((80, 24))
   expect screen.text().contains("D lean")
 }
+
+test "P and Esc resume any pause, including one that the game made by itself" {
+  var screen = Screen(seed: 21)
+  screen.press(escape)
+  expect screen.picture().words(1) == "PAUSED"
+  screen.press(escape)
+  screen.wait(1)
+  expect screen.trip().leg.tick == 1
+
+  for (key, tick) in [("p", 2), (escape, 3)] {
+    screen.hold_up(1s)
+    expect screen.picture().words(1) == "PAUSED"
+    screen.press(key)
+    screen.wait(1)
+    expect screen.trip().leg.tick == tick
+  }
+
+  screen.drive_to_stop()
+  stop = screen.picture()
+  expect stop.words(4) == "territory 192 territory 383"
+  screen.press(escape)
+  expect screen.picture().words(1) == "PAUSED"
+  screen.press(escape)
+  expect screen.picture() == stop
+}
+
+test "M at Grandma's shows the title, and the next trip starts afresh on a new road" {
+  var screen = Screen("", seed: 21)
+  title = screen.picture()
+  screen.press("4")
+  for _ in Route.all {
+    screen.press("\r")
+    screen.drive_to_stop()
+  }
+
+  screen.press("m")
+  expect screen.picture() == title
+  screen.press("4")
+  expect screen.picture().words(0, 0, 22) == "1/3 Orchard Lane"
+  expect screen.picture().words(20) == "Ada sitting treats 0 Ben sitting treats 0"
+  screen.drive_to_stop()
+  expect screen.trip().leg.tick == 796
+  screen.press("r\r")
+  screen.wait(800)
+  expect screen.picture().words(2, 0, 22) == "39.7 s, frame 795"
+}
+
+fn due_progress(filled: Size) -> Text { "■".repeat(filled) + "─".repeat(36 - filled) }
+
+test "the header's bar is empty only at the start, and full only at the stop" {
+  var screen = Screen.at_first_stop([])
+  expect screen.picture().words(0, 21, 59) == due_progress(36)
+  for (frame, filled) in [(0, 0), (1, 1), (410, 18), (411, 19), (820, 35)] {
+    var replaying = Screen.at_replay_frame(:orchard, frame, :ansi256)
+    expect replaying.picture().words(0, 21, 59) == due_progress(filled)
+  }
+}
+
+test "a trip that's started in a small terminal is paused before its first tick" {
+  var screen = Screen("", size: (60, 20), seed: 21)
+  expect screen.text().words().list().join(" ")
+    == "The back seat needs 80 by 24 cells, and this terminal has 60 by 20. Enlarge it, or press Ctrl-C to quit."
+  screen.press("4")
+  screen.wait(20)
+  screen.resize((80, 24))
+  expect screen.picture().words(1) == "PAUSED" and screen.trip().leg.tick == 0
+}
