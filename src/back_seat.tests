@@ -4,7 +4,7 @@ import ./screen {
   Picture, Screen, ada_topples, ben_topples, down, hue_for, hue_of, in_16_colors,
   is_red_in_16_colors, watch_a_trip,
 }
-import ./seat { Push }
+import ./seating { straining }
 import ./sides { Pair }
 
 // Ada's half of the screen is the left one.
@@ -47,12 +47,8 @@ test "each child's gauges are their own" {
 // Random moves seldom get this far.
 test "only the child who's off balance is marked so" {
   side = each(Side.all)
-  var cabin = Cabin(), frame = Frame.new((80, 24))
-  cabin.seat.shift(Pair { left: Push { steps: 1200 }, right: Push { steps: 1200 } })
-  cabin.choose(side, :lean)
-  cabin.choose(side.other(), :brace)
-  for _ in 0..6 { cabin = cabin.after(:straight, :road) }
-
+  cabin = straining(6, side, :straight, :road)
+  var frame = Frame.new((80, 24))
   for child in Side.all { draw_gauges(edit frame, child, cabin, 0) }
   expect frame.text().contains("{name_of(side)}   OFF BALANCE")
   expect frame.text().contains("{name_of(side.other())}   bracing")

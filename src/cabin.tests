@@ -1,24 +1,10 @@
 import ./road { Sharpness }
+import ./seating { alone_at, crowded, straining }
 
 const left_bend = Stretch.bend(:left, :sharp)
 
 fn Cabin.ride(edit self, stretch: Stretch, ticks: Size, gaze: Gaze = :road) {
   for _ in 0..ticks { self = @after(stretch, gaze) }
-}
-
-// Both children are sitting, and they touch in the center of the seat.
-fn crowded() -> Cabin {
-  var cabin = Cabin()
-  cabin.seat.shift(Pair { left: Push { steps: 1200 }, right: Push { steps: 1200 } })
-  cabin
-}
-
-// Both children are sitting, and one has the whole of the middle seat.
-fn won_by(side: Side) -> Cabin {
-  var cabin = Cabin(), pushes = Pair { left: Push { steps: 0 }, right: Push { steps: 0 } }
-  pushes.of(side).steps = 2400
-  cabin.seat.shift(pushes)
-  cabin
 }
 
 test "a lean into an empty seat wins a strip every five ticks of a sharp bend" {
@@ -41,14 +27,14 @@ test "a lean pushes back a sibling who sits, but not one who braces" {
 
 test "a lean keeps the last strip from a sibling who only sits" {
   side = each(Side.all)
-  var cabin = won_by(side)
+  var cabin = alone_at(side, 2400)
   cabin.choose(side, :lean)
   cabin.ride(:braking, 20)
   expect cabin.territory.of(side) == 16 * 20
 }
 
 test "equal leans move nothing at the end of the seat, and so aren't noticed" {
-  start = won_by(each(Side.all))
+  start = alone_at(each(Side.all), 2400)
   var cabin = copy start
   for side in Side.all { cabin.choose(side, :lean) }
   cabin.ride(:straight, 20, :mirror)
@@ -96,15 +82,6 @@ test "a shove that moves nothing isn't noticed" {
   expect cabin.blame == Pair { left: 0, right: 0 }
 }
 
-// The left child has leaned on the right one's brace for so many ticks of a sharp bend.
-fn straining(ticks: Size) -> Cabin {
-  var cabin = crowded()
-  cabin.choose(:left, :lean)
-  cabin.choose(:right, :brace)
-  cabin.ride(left_bend, ticks, :mirror)
-  cabin
-}
-
 test "a retreat from a brace topples the leaner further than even a hairpin explains" {
   var cabin = straining(6)
   cabin.choose(:right, :retreat)
@@ -115,7 +92,7 @@ test "a retreat from a brace topples the leaner further than even a hairpin expl
 // The car alone would have left the child at the edge of their own seat in both ticks.
 test "a cornered child isn't blamed for a slide that there was no room for" {
   hairpin = Stretch.bend(:left, :hairpin)
-  var cabin = won_by(:left)
+  var cabin = alone_at(:left, 2400)
   cabin.choose(:left, :brace)
   cabin.choose(:right, :lean)
   cabin.ride(:straight, 6)

@@ -1,10 +1,8 @@
-import ./seat { Push }
+import ./seating { alone_at }
 
 // The figures for a child who sits through one tick, so far from their own seat.
 fn figures_at(side: Side, reach: Size, stretch: Stretch) -> Figures {
-  var cabin = Cabin(), pushes = Pair { left: Push { steps: 0 }, right: Push { steps: 0 } }
-  pushes.of(side).steps = reach
-  cabin.seat.shift(pushes)
+  cabin = alone_at(side, reach)
   PastTick(cabin, stretch, :road, cabin.after(stretch, :road)).figures.of(side)
 }
 

@@ -1,3 +1,4 @@
+import ./seating { straining }
 import ./trip { Trip }
 
 // A masher leans all the time. A timer leans on good bends, and on others while nobody's looking.
@@ -54,13 +55,8 @@ test "a rival's move lands a reaction time after it's chosen" {
 }
 
 test "a rival who feints springs the trap only in a look or its warning" {
-  var cabin = Cabin()
-  cabin.seat.shift(sides.Pair { left: seat.Push { steps: 1200 }, right: seat.Push { steps: 1200 } })
-  cabin.choose(:left, :lean)
-  cabin.choose(:right, :brace)
   bend = Stretch.bend(:left, :sharp)
-  for _ in 0..6 { cabin = cabin.after(bend, :road) }
-
+  cabin = straining(6, :left, bend, :road)
   expect decide(:sly, :right, Sight { cabin, gaze: :mirror, coming: bend }) == :retreat
   expect decide(:sly, :right, Sight { cabin, gaze: :lifting, coming: bend }) == :retreat
   expect decide(:sly, :right, Sight { cabin, gaze: :road, coming: bend }) == :brace

@@ -1,8 +1,4 @@
-fn seat_at(left: Reach, right: Reach) -> Seat {
-  var seat = Seat()
-  seat.shift(Pair { left: Push { steps: left }, right: Push { steps: right } })
-  seat
-}
+import ./seating { seat_at }
 
 fn Seat.after(self, left: Push, right: Push) -> (Int, Int) {
   var seat = copy self
