@@ -7,11 +7,6 @@ import ./screen {
 import ./seating { straining }
 import ./sides { Pair }
 
-// Ada's half of the screen is the left one.
-fn Picture.gauge(self, side: Side, row: Size) -> Text {
-  if side is :left { @words(row, 0, 40) } else { @words(row, 40, 80) }
-}
-
 // A cell for each tenth that's been begun, but the last cell only for the whole.
 fn due_bar(amount: Size, whole: Size) -> Text {
   filled = List
@@ -28,14 +23,14 @@ test "each child's gauges are their own" {
     for (side, name, column) in [(Side.left, "Ada", 2), (Side.right, "Ben", 44)] {
       child = cabin.children.of(side)
       doing = if child.is_off_balance() { "OFF BALANCE" } else { child.stance.name }
-      expect picture.gauge(side, 20) == "{name} {doing} treats {trip.treats.of(side)}"
+      expect picture.half(side, 20) == "{name} {doing} treats {trip.treats.of(side)}"
       expect hue_of(picture.rows[20][column].color) == hue_for(side)
 
       territory = cabin.territory.of(side).with_commas()
-      expect picture.gauge(side, 21) == "puff {due_bar(child.puff, 200)} territory {territory}"
+      expect picture.half(side, 21) == "puff {due_bar(child.puff, 200)} territory {territory}"
 
       blame = cabin.blame.of(side)
-      expect picture.gauge(side, 22) == "blame {due_bar(blame % 100, 100)} scoldings {blame / 100}"
+      expect picture.half(side, 22) == "blame {due_bar(blame % 100, 100)} scoldings {blame / 100}"
     }
 
     if cabin.blame.left % 100 > cabin.blame.right % 100 + 10 { blames_differed = true }
@@ -84,7 +79,7 @@ fn Picture.strips(self) -> Text { @words(19).replace(" ", "") }
 // How far in a child is, how many strips have their initial, and the territory on their gauge.
 fn Screen.standing(edit self, side: Side) -> (Int, Int, Text) {
   picture = @picture()
-  territory = picture.gauge(side, 21).cut_text("territory ").1 else panic("there's no gauge")
+  territory = picture.half(side, 21).cut_text("territory ").1 else panic("there's no gauge")
   (@trip().leg.cabin.seat.reach.of(side), picture.strips().count(name_of(side)[..1]), territory)
 }
 
@@ -142,13 +137,13 @@ test "a replay shows the strips as the road did" {
   var screen = Screen(seed: 21)
   screen.drive_until(315, ada_topples)
   expect screen.picture().strips() == "AAAAAAAAAAAAABBB"
-  on_the_road = Side.all.map(side => screen.picture().gauge(side, 21))
+  on_the_road = Side.all.map(side => screen.picture().half(side, 21))
 
   screen.drive_by_script(ada_topples)
   screen.press("r{down}\r" + "d".repeat(9))
   picture = screen.picture()
   expect picture.words(2, 0, 22) == "15.7 s, frame 315" and picture.strips() == "AAAAAAAAAAAAABBB"
-  expect Side.all.map(side => picture.gauge(side, 21)) == on_the_road
+  expect Side.all.map(side => picture.half(side, 21)) == on_the_road
 }
 
 // This believes only the screen.
@@ -159,7 +154,7 @@ test "in every tick, a child's territory grows by the strips that show their ini
     picture = screen.picture()
     for side in Side.all {
       counted.of(side) += picture.strips().count(name_of(side)[..1])
-      expect picture.gauge(side, 21).ends_with("territory {counted.of(side).with_commas()}")
+      expect picture.half(side, 21).ends_with("territory {counted.of(side).with_commas()}")
     }
   }
 

@@ -1,12 +1,6 @@
 // These tests read a rest stop's card off the screen, and compare it with the trip's accounts.
 import ./screen { Picture, Screen, ada_topples, ben_topples, hue_for, hue_of, watch_a_trip }
 
-// The card's lines on one child's half of the screen.
-fn Picture.card(self, side: Side, top: Size, count: Size) -> List<Text> {
-  from = if side is :left { 0 } else { 40 }
-  List.filled_by(count, line => @words(top + line, from, from + 40))
-}
-
 test "each account is under its own child's name, and adds up to the treats that are drawn" {
   var stops = 0
   watch_a_trip(each(1, 2), (trip, picture) => {
@@ -16,7 +10,7 @@ test "each account is under its own child's name, and adds up to the treats that
       account = accounts.of(side)
       scoldings = trip.leg.cabin.blame.of(side) / 100
       tenths = 10 * trip.leg.cabin.territory.of(side) / trip.leg.road.length()
-      expect picture.card(side, 2, 7) == [
+      expect picture.half_rows(side, 2, 7) == [
         name,
         "treats so far {account.brought}",
         "territory {trip.leg.cabin.territory.of(side).with_commas()}",
@@ -27,7 +21,7 @@ test "each account is under its own child's name, and adds up to the treats that
       ]
 
       expect hue_of(picture.rows[2][column].color) == hue_for(side)
-      expect picture.card(side, 9, 2).join("") == "●".repeat(trip.treats.of(side))
+      expect picture.half_rows(side, 9, 2).join("") == "●".repeat(trip.treats.of(side))
     }
 
     if not trip.is_over() { expect picture.words(11) == "" }
@@ -41,28 +35,28 @@ test "the strips held on average are rounded down to a tenth" {
   var screen = Screen(seed: 21)
   screen.drive_to_stop()
   picture = screen.picture()
-  expect picture.card(:left, 4, 2) == ["territory 192", "0.2 strips on average +0"]
-  expect picture.card(:right, 4, 2) == ["territory 383", "0.4 strips on average +0"]
+  expect picture.half_rows(:left, 4, 2) == ["territory 192", "0.2 strips on average +0"]
+  expect picture.half_rows(:right, 4, 2) == ["territory 383", "0.4 strips on average +0"]
   expect screen.trip().treats == Pair { left: 0, right: 2 }
 }
 
 test "the strips held on average explain the treats that were earned" {
   var screen = Screen.at_first_stop(ben_topples)
-  expect screen.picture().card(:left, 4, 2) == ["territory 4,690", "5.7 strips on average +6"]
-  expect screen.picture().card(:right, 4, 2) == ["territory 2,029", "2.4 strips on average +2"]
+  expect screen.picture().half_rows(:left, 4, 2) == ["territory 4,690", "5.7 strips on average +6"]
+  expect screen.picture().half_rows(:right, 4, 2) == ["territory 2,029", "2.4 strips on average +2"]
   expect screen.trip().treats == Pair { left: 8, right: 2 }
 }
 
 test "a scolding is docked from the treats that were earned" {
   var screen = Screen.at_first_stop(ada_topples)
-  expect screen.picture().card(:left, 4, 5) == [
+  expect screen.picture().half_rows(:left, 4, 5) == [
     "territory 3,728",
     "4.5 strips on average +5",
     "holding the most +2",
     "1 scolding -2",
     "treats 5",
   ]
-  expect screen.picture().card(:right, 4, 2) == ["territory 1,397", "1.7 strips on average +2"]
+  expect screen.picture().half_rows(:right, 4, 2) == ["territory 1,397", "1.7 strips on average +2"]
   expect screen.trip().treats == Pair { left: 5, right: 2 }
 }
 
@@ -116,13 +110,11 @@ test "a prompt is clear of the seat and the children's heads" {
 }
 
 test "each stop has its own heading, and names the leg that comes next" {
-  var screen = Screen.at_first_stop([])
-  screen.press("\r")
-  screen.drive_to_stop()
+  var screen = Screen(seed: 21)
+  screen.drive_through(:gorge)
   expect screen.picture().words(1) == "REST STOP: THE LAST GAS FOR 50 MILES"
   expect screen.picture().words(12)
     == "Press Enter to drive on to Goat Pass, or R for what the parent saw"
-  screen.press("\r")
-  screen.drive_to_stop()
+  screen.drive_through(:pass)
   expect screen.picture().words(1) == "WE'RE HERE: GRANDMA'S HOUSE"
 }

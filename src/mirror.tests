@@ -77,7 +77,7 @@ test "the parent has four sayings, and then starts again" {
   screen.drive_to_stop()
   stop = screen.picture()
   expect stop.words(4) == "territory 389 territory 383"
-  expect stop.words(7, 0, 40) == "5 scoldings -2" and stop.words(8, 0, 40) == "treats 0"
+  expect stop.half(:left, 7) == "5 scoldings -2" and stop.half(:left, 8) == "treats 0"
 }
 
 test "in 16 colors, the mirror's glass and rim are red only in a look" {

@@ -1,21 +1,11 @@
 // These tests look back on whole trips, to check that it shows what happened and changes nothing.
 import random
-import ./child { Move }
 import ./road { Route }
 import ./screen { Cell, Picture, Screen, down, escape, left, right, three_leans, up }
-import ./sides { Side }
-
-// Ada plays at random, and so does a friend.
-fn Screen.make_moves(edit self, edit rng: random.Rng) {
-  moves: [Move] = [:lean, :lean, :lean, :sit, :brace, :retreat]
-  for side in Side.all {
-    if rng.chance(0.06) { @app.choose(side, moves[rng.below(moves.size)]) }
-  }
-}
 
 fn Screen.play_leg(edit self, edit rng: random.Rng) {
   while @app.phase() is :driving {
-    @make_moves(edit rng)
+    @move_at_random(edit rng)
     @app.advance()
   }
 }
@@ -36,7 +26,7 @@ test "a replay's frames are the screens that were shown on the road, in every le
   for route in Route.all {
     var shown = List<(Size, Picture)>()
     for tick in 0..screen.trip().leg.road.length() {
-      screen.make_moves(edit rng)
+      screen.move_at_random(edit rng)
 
       // Ben leans just when it's excused, so that each stop changes his treats.
       screen.app.choose(
@@ -64,10 +54,10 @@ test "a frame shows the computer's move for its tick" {
   var screen = Screen("3", seed: 21)
   screen.drive_to_stop()
   screen.press("r\rddd")
-  expect screen.picture().words(20, 40) == "Ben sitting treats 0"
+  expect screen.picture().half(:right, 20) == "Ben sitting treats 0"
   screen.press("d")
-  expect screen.picture().words(20, 40) == "Ben leaning treats 0"
-  expect screen.picture().words(23, 40) == "moved 10, car 0, blame 0"
+  expect screen.picture().half(:right, 20) == "Ben leaning treats 0"
+  expect screen.picture().half(:right, 23) == "moved 10, car 0, blame 0"
 }
 
 // Plays each row to its end. It skips most of the drawing, to save time.
@@ -113,18 +103,8 @@ test "a later stop lists only its own leg's incidents" {
   expect incidents.sum(incident => incident.figures.blame) == screen.trip().leg.cabin.blame.right
 }
 
-fn at_grandmas() -> Screen {
-  var screen = Screen("2")
-  for _ in Route.all {
-    screen.press("\r")
-    screen.drive_to_stop()
-  }
-
-  screen
-}
-
 test "at Grandma's, Enter plays the chosen row, and going back shows the verdict again" {
-  var screen = at_grandmas()
+  var screen = Screen.at_grandmas("2")
   verdict = screen.picture()
   expect verdict.words(12).contains("R what the parent saw")
   screen.press("r")
@@ -136,7 +116,12 @@ test "at Grandma's, Enter plays the chosen row, and going back shows the verdict
 }
 
 test "only Esc and Q leave the list or a replay" {
-  var screen = if each(true, false) { at_grandmas() } else { Screen.at_first_stop(three_leans) }
+  var screen = if each(true, false) {
+    Screen.at_grandmas("2")
+  } else {
+    Screen.at_first_stop(three_leans)
+  }
+
   leg = screen.trip().leg
   screen.press(each("r", "r\r "))
   before = screen.picture()

@@ -119,7 +119,7 @@ fn Screen.status(edit self) -> Text {
 
 fn Screen.figures(edit self) -> (Text, Text) {
   picture = @picture()
-  (picture.words(23, 0, 40), picture.words(23, 40))
+  (picture.half(:left, 23), picture.half(:right, 23))
 }
 
 // Starts the replay of a script's first incident.
@@ -183,16 +183,16 @@ test "a frame shows the tick as it began, and what it did" {
   screen.press("d".repeat(20))
   picture = screen.picture()
   expect screen.status() == "2.5 s, frame 51, held" and picture.words(3, 28, 52) == "WATCHING"
-  expect picture.words(20, 0, 40) == "Ada leaning treats 0"
-  expect picture.words(22, 0, 40) == "blame ────────── scoldings 0"
+  expect picture.half(:left, 20) == "Ada leaning treats 0"
+  expect picture.half(:left, 22) == "blame ────────── scoldings 0"
   expect screen.figures().0 == "moved 10, car 0, blame 10"
 
   screen.press("d".repeat(9))
-  expect screen.picture().words(12, 0, 40) == "now gentle left ▶"
+  expect screen.picture().half(:left, 12) == "now gentle left ▶"
   expect screen.figures() == ("moved 20, car 15, blame 5", "moved 0, car 0, blame 0")
 
   screen.press("dd")
-  expect screen.picture().words(20, 0, 40) == "Ada scolded treats 0"
+  expect screen.picture().half(:left, 20) == "Ada scolded treats 0"
   expect screen.figures().0 == "moved -12, car 15, blame 0"
 }
 

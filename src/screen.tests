@@ -38,6 +38,16 @@ pub fn Screen.drive_to_stop(edit self) {
   while @app.phase() is :driving { @app.advance() }
 }
 
+// Drives with no moves as far as a leg's stop, pressing Enter at any before it.
+pub fn Screen.drive_through(edit self, route: Route) {
+  for _ in Int(@trip().leg.route)..Int(route) {
+    @drive_to_stop()
+    @press("\r")
+  }
+
+  @drive_to_stop()
+}
+
 // Scripts for the first leg of seed 21. Each gives keys, and the tick that they act in.
 pub const lean_in_a_look: [(Size, Str)] = [(51, "d")]
 
@@ -91,14 +101,16 @@ pub fn Screen.at_first_stop(script: [(Size, Str)]) -> Screen {
   screen
 }
 
+pub fn Screen.at_grandmas(opponent_key: Str) -> Screen {
+  var screen = Screen(opponent_key)
+  screen.drive_through(:pass)
+  screen
+}
+
 // Drives a trip with no keys as far as a leg's stop, and holds that leg's replay on a frame.
 pub fn Screen.at_replay_frame(route: Route, frame: Size, palette: ColorSupport) -> Screen {
   var screen = Screen(seed: 21, palette: palette)
-  for _ in 0..=Int(route) {
-    screen.press("\r")
-    screen.drive_to_stop()
-  }
-
+  screen.drive_through(route)
   screen.press("r\r")
   for _ in 0..frame { screen.app.steer_review(:step_on) }
   screen
@@ -136,20 +148,24 @@ pub fn Screen.hold_up(edit self, time: Duration) {
   _ = @text()
 }
 
-// Plays a whole trip between friends who move at random. It shows `look` the screen about twice a
-// second, and at each rest stop.
-pub fn watch_a_trip(seed: Int, look: fn(Trip, Picture)) {
-  var screen = Screen(seed: seed), rng = random.new(seed)
+// Now and then, it makes a move for Ada, or for Ben if he's a friend.
+pub fn Screen.move_at_random(edit self, edit rng: random.Rng) {
   moves: [Move] = [:lean, :lean, :lean, :sit, :brace, :retreat]
+  for side in Side.all {
+    if rng.chance(0.06) { @app.choose(side, moves[rng.below(moves.size)]) }
+  }
+}
+
+// Plays a whole trip between friends who move at random. It shows `check` the screen about twice a
+// second, and at each rest stop.
+pub fn watch_a_trip(seed: Int, check: fn(Trip, Picture)) {
+  var screen = Screen(seed: seed), rng = random.new(seed)
   while not screen.trip().is_over() {
     screen.app.go_on()
-    for side in Side.all {
-      if rng.chance(0.06) { screen.app.choose(side, moves[rng.below(moves.size)]) }
-    }
-
+    screen.move_at_random(edit rng)
     screen.app.advance()
     trip = screen.trip()
-    if trip.leg.tick % 11 == 0 or trip.stop is not none { look(trip, screen.picture()) }
+    if trip.leg.tick % 11 == 0 or trip.stop is not none { check(trip, screen.picture()) }
   }
 }
 
@@ -170,6 +186,15 @@ pub fn Picture.words(self, row: Size, from: Size = 0, to: Size = 80) -> Text {
   var text = ""
   for cell in @rows[row][from..to] { text.push_char(cell.char) }
   text.words().list().join(" ")
+}
+
+// The words on one child's half of a row.
+pub fn Picture.half(self, side: Side, row: Size) -> Text {
+  if side is :left { @words(row, 0, 40) } else { @words(row, 40, 80) }
+}
+
+pub fn Picture.half_rows(self, side: Side, top: Size, count: Size) -> List<Text> {
+  List.filled_by(count, line => @half(side, top + line))
 }
 
 // What a player would call a color.

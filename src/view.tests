@@ -34,8 +34,8 @@ test "each child has keys of their own" {
   expect stances_after(each("d{left}w{up}", "djwi")) == "sitting sitting"
 
   var screen = Screen()
-  expect screen.picture().words(23, 0, 40) == "D lean S brace A retreat W sit"
-  expect screen.picture().words(23, 40) == "← lean ↓ brace → retreat ↑ sit"
+  expect screen.picture().half(:left, 23) == "D lean S brace A retreat W sit"
+  expect screen.picture().half(:right, 23) == "← lean ↓ brace → retreat ↑ sit"
 }
 
 test "Ben can still brace while Ada holds Shift" {
@@ -162,12 +162,7 @@ test "Q pauses, a second Q asks, and only Y, N and Esc answer" {
 
 test "one Q quits on the title, and at Grandma's" {
   expect Screen("q").session.has_quit()
-  var screen = Screen()
-  for _ in Route.all {
-    screen.press("\r")
-    screen.drive_to_stop()
-  }
-
+  var screen = Screen.at_grandmas("4")
   screen.press("q")
   expect screen.session.has_quit()
 }
@@ -202,11 +197,7 @@ test "a rest stop shows the accounts, and waits for Enter while the players mash
 test "the last stop names the winner, and offers a rematch on new roads" {
   var screen = Screen("2")
   first_road = screen.trip().leg.road
-  for _ in 0..3 {
-    screen.press("\r")
-    screen.drive_to_stop()
-  }
-
+  screen.drive_through(:pass)
   expect screen.text().contains("Ben rules the back seat!")
   screen.press("\r")
   expect screen.text().contains("the sly computer") and screen.trip().treats.right == 0
@@ -353,11 +344,7 @@ test "M at Grandma's shows the title, and the next trip starts afresh on a new r
   var screen = Screen("", seed: 21)
   title = screen.picture()
   screen.press("4")
-  for _ in Route.all {
-    screen.press("\r")
-    screen.drive_to_stop()
-  }
-
+  screen.drive_through(:pass)
   screen.press("m")
   expect screen.picture() == title
   screen.press("4")

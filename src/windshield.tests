@@ -200,16 +200,16 @@ test "the dashboard says what the road is doing, and how soon it does something 
   watch_a_trip(3, (trip, picture) => {
     if trip.stop is not none { return }
     now = trip.leg.road.at(trip.leg.tick)
-    expect picture.words(12, 0, 40) == "now {due_label(now)}"
+    expect picture.half(:left, 12) == "now {due_label(now)}"
     expect hue_of(picture.rows[12][8].color) == due_hue(now)
 
     coming = List.filled_by(81, ticks => trip.leg.road.at(trip.leg.tick + ticks))
     if coming.find_where(stretch => stretch != now) is some(ticks) {
       seconds = (F64(ticks) / 20.0).to_fixed(1)
-      expect picture.words(12, 40) == "in {seconds}s {due_label(coming[ticks])}"
+      expect picture.half(:right, 12) == "in {seconds}s {due_label(coming[ticks])}"
       expect hue_of(picture.rows[12][53].color) == due_hue(coming[ticks])
     } else {
-      expect picture.words(12, 40) == ""
+      expect picture.half(:right, 12) == ""
     }
   })
 }
