@@ -7,10 +7,11 @@ import screen_io { ScreenIo }
 import terminal
 import extra/term_ui as ui
 import ./app { App }
+import ./keys
 import ./view
 
 // Nothing but a key quits, so the claims on `press` say all that there is to say about when.
-claim never uses ui.quit except [view.press]
+claim never uses ui.quit except [keys.press]
 
 // Win the middle of the back seat by leaning with the road's bends.
 data Options {

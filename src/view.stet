@@ -1,17 +1,16 @@
-// What the screen shows, and what each key does.
+// What the screen shows, and when the game moves on.
 import colors { ColorSupport }
 import extra/term_ui as ui
-import extra/tui { Frame, Key }
-import ./app { App, Game, Opponent }
+import extra/tui { Frame }
+import ./app { App, Game }
 import ./back_seat
 import ./cabin { Cabin }
 import ./cards
-import ./child { Move }
+import ./keys
 import ./leg { Leg }
 import ./mirror
 import ./paint { color_of, ink, screen_columns, screen_rows }
 import ./replay { Replay }
-import ./review { Control }
 import ./review_screens
 import ./rival { Rival }
 import ./road { Route, ticks_per_second }
@@ -25,28 +24,9 @@ const tick_time = 1s / ticks_per_second
 // term_ui waits on a stalled terminal, since after that its timers run on as usual.
 const held_up_time = 400ms
 
-// Each child leans with the key that points at their sibling. A terminal doesn't report a key's
-// release, and repeats only one held key, so a move lasts until the next one.
-table move_for(key: Key) -> (Side, Move)? {
-  :char('d')           => (:left, :lean)
-  :char('s')           => (:left, :brace)
-  :char('a')           => (:left, :retreat)
-  :char('w')           => (:left, :sit)
-  :left or :char('j')  => (:right, :lean)
-  :down or :char('k')  => (:right, :brace)
-  :right or :char('l') => (:right, :retreat)
-  :up or :char('i')    => (:right, :sit)
-  else                 => none
-}
-
 // This runs again after every key or timer, so the state changes only inside a handler.
 pub fn show(edit app: App, palette: ColorSupport) {
-  ui.intercept_keys(event => {
-    :key(key, :plain | :shift) = event else return false
-    press(edit app, without_caps_lock(key))
-    true
-  })
-
+  keys.listen(edit app)
   ui.with_size((columns, rows) => {
     fits = columns >= screen_columns and rows >= screen_rows
 
@@ -84,105 +64,6 @@ pub fn show(edit app: App, palette: ColorSupport) {
 fn draw_centered(edit frame: Frame, inner: Frame) {
   paint.fill_rows(edit frame, 0, frame.rows, paint.black)
   frame.put_frame((frame.columns - inner.columns) / 2, (frame.rows - inner.rows) / 2, inner)
-}
-
-fn without_caps_lock(key: Key) -> Key {
-  if key is :char(char) { :char(char.lower_ascii()) } else { key }
-}
-
-table opponent_for(key: Key) -> Opponent? {
-  :char('1') => :computer(:dozy)
-  :char('2') => :computer(:sly)
-  :char('3') => :computer(:ruthless)
-  :char('4') => :friend
-  else       => none
-}
-
-table control_for(key: Key) -> Control? {
-  :up or :char('w')    => :up
-  :down or :char('s')  => :down
-  :enter               => :play
-  :char(' ')           => :hold_or_resume
-  :left or :char('a')  => :step_back
-  :right or :char('d') => :step_on
-  else                 => none
-}
-
-// Q is beside the left child's keys, and repeats when it's held, so it takes another key to quit a
-// trip.
-fn press(edit app: App, key: Key) {
-  // On the road, a child's key makes that child's move, and any other key leaves the trip alone.
-  claim if (old app).phase() is :driving and (old app).game is some(before) {
-    app.game?.trip
-      == if move_for(key) is some((side, move)) and before.rival?.side != side {
-        before.trip.after_move(side, move)
-      } else {
-        before.trip
-      }
-  }
-
-  // Off the road, the children's keys do nothing but steer a review that's open, so mashing them
-  // can't skip a stop or end a trip.
-  claim if (old app).phase() is not :driving | :reviewing and move_for(key) is not none {
-    app == old app
-  }
-
-  claim if move_for(key) is not none { ui.quit never called }
-
-  // Only Y can quit an unfinished trip, so no other key does, however often it's pressed.
-  claim if (old app).game is some(before) and not before.trip.is_over() {
-    if key != :char('y') { ui.quit never called }
-  }
-
-  // Off the road, only M in a pause can lose one, and only Enter at a stop can take it further. So
-  // pausing and resuming leave the trip and the computer just as they were.
-  claim if (old app).game is some(before) and not before.trip.is_over() {
-    match ((old app).phase(), key) {
-      (:driving, _) => app.game?.rival == before.rival
-      (:paused, :char('m')) => app.game is none
-      (:resting, :enter) => app.game?.trip.treats == before.trip.treats
-      else => app.game?.trip == before.trip and app.game?.rival == before.rival
-    }
-  }
-
-  claim if key == :char('q') { app.game?.trip == (old app).game?.trip }
-
-  // Y quits just when the question is showing, and only N or Esc takes the question away.
-  claim if key == :char('y') { (ui.quit called) == ((old app).phase() is :asking_to_quit) }
-  claim if (old app).phase() is :asking_to_quit {
-    if key is :char('n') | :escape { app.phase() is :paused } else { app == old app }
-  }
-
-  // Looking back changes nothing, whatever is pressed there, and R opens it just at a stop.
-  claim if (old app).phase() is :reviewing or key == :char('r') {
-    app.differs_only_in_review(old app)
-  }
-
-  claim if (old app).phase() is :reviewing { ui.quit never called }
-  claim if key == :char('r') and (old app).phase() is :resting | :arrived {
-    app.phase() is :reviewing
-  }
-
-  claim if key == :char('r')
-      and (old app).phase() is :title | :driving | :paused | :asking_to_quit {
-    app == old app
-  }
-
-  match (app.phase(), key) {
-    (:title | :arrived, :char('q')) | (:asking_to_quit, :char('y')) => ui.quit()
-    (:paused, :char('q')) => app.pause(:asking)
-    (:asking_to_quit, :char('n') | :escape) => app.pause()
-    (:asking_to_quit, _) => {}
-    (:title, _) => if opponent_for(key) is some(opponent) { app.start(opponent) }
-    (:reviewing, :char('q') | :escape) => app.go_back()
-    (:reviewing, _) => if control_for(key) is some(control) { app.steer_review(control) }
-    (:resting | :arrived, :char('r')) => app.look_back()
-    (:driving | :resting, :char('p' | 'q') | :escape) => app.pause()
-    (:driving, _) => if move_for(key) is some((side, move)) { app.choose(side, move) }
-    (:paused, :char('p') | :escape) | (_, :enter) => app.go_on()
-    (:paused | :arrived, :char('m')) => app.leave_game()
-    else => {}
-  }
 }
 
 fn picture(app: App, palette: ColorSupport) -> Frame {

@@ -1,0 +1,128 @@
+// What each key does on each screen.
+import extra/term_ui as ui
+import extra/tui { Key }
+import ./app { App, Opponent }
+import ./child { Move }
+import ./review { Control }
+import ./sides { Side }
+
+// Each child leans with the key that points at their sibling. A terminal doesn't report a key's
+// release, and repeats only one held key, so a move lasts until the next one.
+table move_for(key: Key) -> (Side, Move)? {
+  :char('d')           => (:left, :lean)
+  :char('s')           => (:left, :brace)
+  :char('a')           => (:left, :retreat)
+  :char('w')           => (:left, :sit)
+  :left or :char('j')  => (:right, :lean)
+  :down or :char('k')  => (:right, :brace)
+  :right or :char('l') => (:right, :retreat)
+  :up or :char('i')    => (:right, :sit)
+  else                 => none
+}
+
+table opponent_for(key: Key) -> Opponent? {
+  :char('1') => :computer(:dozy)
+  :char('2') => :computer(:sly)
+  :char('3') => :computer(:ruthless)
+  :char('4') => :friend
+  else       => none
+}
+
+table control_for(key: Key) -> Control? {
+  :up or :char('w')    => :up
+  :down or :char('s')  => :down
+  :enter               => :play
+  :char(' ')           => :hold_or_resume
+  :left or :char('a')  => :step_back
+  :right or :char('d') => :step_on
+  else                 => none
+}
+
+pub fn listen(edit app: App) {
+  ui.intercept_keys(event => {
+    :key(key, :plain | :shift) = event else return false
+    press(edit app, without_caps_lock(key))
+    true
+  })
+}
+
+fn without_caps_lock(key: Key) -> Key {
+  if key is :char(char) { :char(char.lower_ascii()) } else { key }
+}
+
+// Q is beside the left child's keys, and repeats when it's held, so it takes another key to quit a
+// trip.
+fn press(edit app: App, key: Key) {
+  // On the road, a child's key makes that child's move, and any other key leaves the trip alone.
+  claim if (old app).phase() is :driving and (old app).game is some(before) {
+    app.game?.trip
+      == if move_for(key) is some((side, move)) and before.rival?.side != side {
+        before.trip.after_move(side, move)
+      } else {
+        before.trip
+      }
+  }
+
+  // Off the road, the children's keys do nothing but steer a review that's open, so mashing them
+  // can't skip a stop or end a trip.
+  claim if (old app).phase() is not :driving | :reviewing and move_for(key) is not none {
+    app == old app
+  }
+
+  claim if move_for(key) is not none { ui.quit never called }
+
+  // Only Y can quit an unfinished trip, so no other key does, however often it's pressed.
+  claim if (old app).game is some(before) and not before.trip.is_over() {
+    if key != :char('y') { ui.quit never called }
+  }
+
+  // Off the road, only M in a pause can lose one, and only Enter at a stop can take it further. So
+  // pausing and resuming leave the trip and the computer just as they were.
+  claim if (old app).game is some(before) and not before.trip.is_over() {
+    match ((old app).phase(), key) {
+      (:driving, _) => app.game?.rival == before.rival
+      (:paused, :char('m')) => app.game is none
+      (:resting, :enter) => app.game?.trip.treats == before.trip.treats
+      else => app.game?.trip == before.trip and app.game?.rival == before.rival
+    }
+  }
+
+  claim if key == :char('q') { app.game?.trip == (old app).game?.trip }
+
+  // Y quits just when the question is showing, and only N or Esc takes the question away.
+  claim if key == :char('y') { (ui.quit called) == ((old app).phase() is :asking_to_quit) }
+  claim if (old app).phase() is :asking_to_quit {
+    if key is :char('n') | :escape { app.phase() is :paused } else { app == old app }
+  }
+
+  // Looking back changes nothing, whatever is pressed there, and R opens it just at a stop.
+  claim if (old app).phase() is :reviewing or key == :char('r') {
+    app.differs_only_in_review(old app)
+  }
+
+  claim if (old app).phase() is :reviewing { ui.quit never called }
+  claim if key == :char('r') and (old app).phase() is :resting | :arrived {
+    app.phase() is :reviewing
+  }
+
+  claim if key == :char('r')
+      and (old app).phase() is :title | :driving | :paused | :asking_to_quit {
+    app == old app
+  }
+
+  match (app.phase(), key) {
+    (:title | :arrived, :char('q')) | (:asking_to_quit, :char('y')) => ui.quit()
+    (:paused, :char('q')) => app.pause(:asking)
+    (:asking_to_quit, :char('n') | :escape) => app.pause()
+    (:asking_to_quit, _) => {}
+    (:title, _) => if opponent_for(key) is some(opponent) { app.start(opponent) }
+    (:reviewing, :char('q') | :escape) => app.go_back()
+    (:reviewing, _) => if control_for(key) is some(control) { app.steer_review(control) }
+    (:resting | :arrived, :char('r')) => app.look_back()
+    (:driving | :resting, :char('p' | 'q') | :escape) => app.pause()
+    (:driving, _) => if move_for(key) is some((side, move)) { app.choose(side, move) }
+    (:paused, :char('p') | :escape) | (_, :enter) => app.go_on()
+    (:paused | :arrived, :char('m')) => app.leave_game()
+    else => {}
+  }
+}
