@@ -1,4 +1,4 @@
-// What the screen shows, and when the game moves on.
+// What the screen shows.
 import colors { ColorSupport }
 import extra/term_ui as ui
 import extra/tui { Frame }
@@ -6,6 +6,7 @@ import ./app { App, Game }
 import ./back_seat
 import ./cabin { Cabin }
 import ./cards
+import ./clocks
 import ./keys
 import ./leg { Leg }
 import ./mirror
@@ -13,43 +14,18 @@ import ./paint { color_of, ink, screen_columns, screen_rows }
 import ./replay { Replay }
 import ./review_screens
 import ./rival { Rival }
-import ./road { Route, ticks_per_second }
+import ./road { Route }
 import ./sides { Pair, Side }
 import ./trip { Trip }
 import ./windshield
-
-const tick_time = 1s / ticks_per_second
-
-// A gap this long between ticks pauses the trip. It has to be under the half second for which
-// term_ui waits on a stalled terminal, since after that its timers run on as usual.
-const held_up_time = 400ms
 
 // This runs again after every key or timer, so the state changes only inside a handler.
 pub fn show(edit app: App, palette: ColorSupport) {
   keys.listen(edit app)
   ui.with_size((columns, rows) => {
     fits = columns >= screen_columns and rows >= screen_rows
-
-    // Nobody can play what they can't see, so a hold-up or a small terminal pauses the trip. Both
-    // timers are dropped off the road, and the first starts again with each tick's new name.
-    if app.phase() is :driving and app.game?.trip.leg.tick is some(tick) {
-      is_held_up = ui.after("held up at {tick}", held_up_time)
-      is_tick_due = ui.every("tick", tick_time)
-      if is_held_up or (is_tick_due and not fits) {
-        app.pause()
-      } else if is_tick_due {
-        app.advance()
-      }
-    }
-
-    // Holding a replay again changes nothing, so that needn't wait for a handler.
-    if app.game?.review?.replay is some(replay) and not replay.is_held {
-      if not fits {
-        app.steer_review(:hold)
-      } else if ui.every("frame", tick_time * replay.slowdown) {
-        app.steer_review(:advance)
-      }
-    }
+    clocks.run_road(edit app, fits)
+    clocks.run_replay(edit app, fits)
 
     if fits {
       ui.canvas((edit frame) => draw_centered(edit frame, picture(app, palette)))
