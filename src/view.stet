@@ -1,23 +1,12 @@
-// What the screen shows.
+// What term_ui runs. It takes the keys, runs the clocks, and fits the game to the terminal.
 import colors { ColorSupport }
 import extra/term_ui as ui
 import extra/tui { Frame }
-import ./app { App, Game }
-import ./back_seat
-import ./cabin { Cabin }
-import ./cards
+import ./app { App }
 import ./clocks
 import ./keys
-import ./leg { Leg }
-import ./mirror
-import ./paint { color_of, ink, screen_columns, screen_rows }
-import ./replay { Replay }
-import ./review_screens
-import ./rival { Rival }
-import ./road { Route }
-import ./sides { Pair, Side }
-import ./trip { Trip }
-import ./windshield
+import ./paint { screen_columns, screen_rows }
+import ./scene
 
 // This runs again after every key or timer, so the state changes only inside a handler.
 pub fn show(edit app: App, palette: ColorSupport) {
@@ -28,7 +17,7 @@ pub fn show(edit app: App, palette: ColorSupport) {
     clocks.run_replay(edit app, fits)
 
     if fits {
-      ui.canvas((edit frame) => draw_centered(edit frame, picture(app, palette)))
+      ui.canvas((edit frame) => draw_centered(edit frame, scene.picture(app, palette)))
     } else {
       ui.text(
         "The back seat needs {screen_columns} by {screen_rows} cells, and this terminal has {columns} by {rows}. Enlarge it, or press Ctrl-C to quit."
@@ -40,80 +29,4 @@ pub fn show(edit app: App, palette: ColorSupport) {
 fn draw_centered(edit frame: Frame, inner: Frame) {
   paint.fill_rows(edit frame, 0, frame.rows, paint.black)
   frame.put_frame((frame.columns - inner.columns) / 2, (frame.rows - inner.rows) / 2, inner)
-}
-
-fn picture(app: App, palette: ColorSupport) -> Frame {
-  var frame = Frame.new((screen_columns, screen_rows))
-  paint.fill_rows(edit frame, 0, screen_rows, paint.black)
-  if app.game is some(game) {
-    draw_game(edit frame, game, palette)
-  } else {
-    back_seat.draw(edit frame, Cabin(), palette)
-    cards.draw_title(edit frame)
-  }
-
-  if app.phase() is :driving | :resting { frame.put(71, 0, "P pause", ink(paint.gray)) }
-  if app.phase() is not :reviewing { draw_keys(edit frame, app.game?.rival) }
-  frame
-}
-
-fn draw_game(edit frame: Frame, game: Game, palette: ColorSupport) {
-  if game.review?.replay is some(replay) {
-    return draw_replay(edit frame, game.trip, replay, palette)
-  }
-
-  leg = game.trip.leg
-  draw_header(edit frame, leg, leg.tick)
-  draw_cabin(edit frame, leg.cabin, game.trip.treats, palette)
-  if game.pause is some(pause) {
-    match pause {
-      :waiting => cards.draw_pause(edit frame)
-      :asking => cards.draw_quit_question(edit frame)
-    }
-  } else if game.review is some(review) {
-    review_screens.draw_list(edit frame, review)
-  } else if game.trip.stop is some(accounts) {
-    cards.draw_rest_stop(edit frame, game.trip, accounts)
-  } else {
-    windshield.draw(edit frame, leg, leg.tick)
-    mirror.draw(edit frame, leg.gaze(), leg.cabin)
-  }
-}
-
-// The stop has been paid by now, so the gauges show the treats that were brought to it.
-fn draw_replay(edit frame: Frame, trip: Trip, replay: Replay, palette: ColorSupport) {
-  accounts = trip.stop else panic("a leg is only replayed at its stop")
-  driven = trip.leg.past[replay.frame]
-  draw_header(edit frame, trip.leg, replay.frame)
-  brought = Pair { left: accounts.left.brought, right: accounts.right.brought }
-  draw_cabin(edit frame, driven.cabin, brought, palette)
-
-  windshield.draw(edit frame, trip.leg, replay.frame)
-  mirror.draw(edit frame, driven.gaze, driven.cabin)
-  review_screens.mark_replay(edit frame, replay, driven.figures)
-}
-
-fn draw_cabin(edit frame: Frame, cabin: Cabin, treats: Pair<Size>, palette: ColorSupport) {
-  back_seat.draw(edit frame, cabin, palette)
-  for side in Side.all {
-    back_seat.draw_gauges(edit frame, side, cabin, treats.of(side))
-  }
-}
-
-fn draw_header(edit frame: Frame, leg: Leg, tick: Size) {
-  frame.put(2, 0, "{Int(leg.route) + 1}/{Route.all.size} {leg.route.title}", ink(paint.white))
-  paint.put_bar(edit frame, 22, 0, 36, (tick, leg.road.length()), paint.gray)
-  frame.put(59, 0, "stop", ink(paint.gray))
-}
-
-fn draw_keys(edit frame: Frame, computer: Rival?) {
-  row = screen_rows - 1
-  frame.put(2, row, "D lean  S brace  A retreat  W sit", ink(color_of(:left)))
-  right = if computer is some(rival) {
-    "the {rival.level.name} computer"
-  } else {
-    "← lean  ↓ brace  → retreat  ↑ sit"
-  }
-
-  frame.put(44, row, right, ink(color_of(:right)))
 }
