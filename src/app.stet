@@ -44,6 +44,10 @@ pub type Phase = title | driving | paused | asking_to_quit | resting | arrived |
 pub fn App.new(seed: Int) -> App { App { rng: random.new(seed) } }
 
 pub fn App.phase(self) -> Phase {
+  // No unfinished trip is behind the title or Grandma's, and no finished one is on the road.
+  claim if @game is some(game) and not game.trip.is_over() { result is not :title | :arrived }
+  claim if result is :driving { @game is some(game) and not game.trip.is_over() }
+
   game = @game else return :title
   if game.pause is some(pause) {
     return if pause is :asking { :asking_to_quit } else { :paused }

@@ -1,10 +1,11 @@
 // What each key does on each screen.
 import extra/term_ui as ui
 import extra/tui { Key }
-import ./app { App, Opponent }
+import ./app { App, Game, Opponent }
 import ./child { Move }
 import ./review { Control }
 import ./sides { Side }
+import ./trip { Trip }
 
 // Each child leans with the key that points at their sibling. A terminal doesn't report a key's
 // release, and repeats only one held key, so a move lasts until the next one.
@@ -53,62 +54,46 @@ fn without_caps_lock(key: Key) -> Key {
 // Q is beside the left child's keys, and repeats when it's held, so it takes another key to quit a
 // trip.
 fn press(edit app: App, key: Key) {
-  // On the road, a child's key makes that child's move, and any other key leaves the trip alone.
-  claim if (old app).phase() is :driving and (old app).game is some(before) {
-    app.game?.trip
-      == if move_for(key) is some((side, move)) and before.rival?.side != side {
-        before.trip.after_move(side, move)
-      } else {
-        before.trip
-      }
+  spec phase = (old app).phase()
+
+  // This is the whole rule for quitting. There's no trip to lose on the title or at Grandma's, as
+  // `App.phase` claims.
+  claim (ui.quit called) == match phase {
+    :title | :arrived => key == :char('q')
+    :asking_to_quit => key == :char('y')
+    else => false
   }
 
-  // Off the road, the children's keys do nothing but steer a review that's open, so mashing them
-  // can't skip a stop or end a trip.
-  claim if (old app).phase() is not :driving | :reviewing and move_for(key) is not none {
-    app == old app
+  // Only N or Esc takes the question away.
+  claim if phase is :asking_to_quit {
+    if key is :char('n') | :escape { app.phase() is :paused } else { app == old app }
   }
 
-  claim if move_for(key) is not none { ui.quit never called }
-
-  // Only Y can quit an unfinished trip, so no other key does, however often it's pressed.
+  // An unfinished trip is changed only by a player's move on the road, by M in a pause and by Enter
+  // at a stop. So pausing and resuming leave it and the computer just as they were.
   claim if (old app).game is some(before) and not before.trip.is_over() {
-    if key != :char('y') { ui.quit never called }
-  }
-
-  // Off the road, only M in a pause can lose one, and only Enter at a stop can take it further. So
-  // pausing and resuming leave the trip and the computer just as they were.
-  claim if (old app).game is some(before) and not before.trip.is_over() {
-    match ((old app).phase(), key) {
-      (:driving, _) => app.game?.rival == before.rival
+    match (phase, key) {
+      (:driving, _) => app.game?.trip == trip_after(before, key) and app.game?.rival == before.rival
       (:paused, :char('m')) => app.game is none
       (:resting, :enter) => app.game?.trip.treats == before.trip.treats
       else => app.game?.trip == before.trip and app.game?.rival == before.rival
     }
   }
 
+  // Q changes no trip, finished or not.
   claim if key == :char('q') { app.game?.trip == (old app).game?.trip }
 
-  // Y quits just when the question is showing, and only N or Esc takes the question away.
-  claim if key == :char('y') { (ui.quit called) == ((old app).phase() is :asking_to_quit) }
-  claim if (old app).phase() is :asking_to_quit {
-    if key is :char('n') | :escape { app.phase() is :paused } else { app == old app }
+  // Off the road, the children's keys do nothing but steer a review that's open, so mashing them
+  // can't skip a stop or end a trip.
+  claim if move_for(key) is not none and phase is not :driving | :reviewing { app == old app }
+
+  // R opens a review at a stop, and does nothing anywhere else.
+  claim if key == :char('r') {
+    if phase is :resting | :arrived { app.phase() is :reviewing } else { app == old app }
   }
 
-  // Looking back changes nothing, whatever is pressed there, and R opens it just at a stop.
-  claim if (old app).phase() is :reviewing or key == :char('r') {
-    app.differs_only_in_review(old app)
-  }
-
-  claim if (old app).phase() is :reviewing { ui.quit never called }
-  claim if key == :char('r') and (old app).phase() is :resting | :arrived {
-    app.phase() is :reviewing
-  }
-
-  claim if key == :char('r')
-      and (old app).phase() is :title | :driving | :paused | :asking_to_quit {
-    app == old app
-  }
+  // Looking back changes nothing, whatever is pressed there.
+  claim if key == :char('r') or phase is :reviewing { app.differs_only_in_review(old app) }
 
   match (app.phase(), key) {
     (:title | :arrived, :char('q')) | (:asking_to_quit, :char('y')) => ui.quit()
@@ -124,5 +109,15 @@ fn press(edit app: App, key: Key) {
     (:paused, :char('p') | :escape) | (_, :enter) => app.go_on()
     (:paused | :arrived, :char('m')) => app.leave_game()
     else => {}
+  }
+}
+
+// On the road, a child's key makes that child's move, unless the computer plays them. Any other key
+// leaves the trip alone.
+spec fn trip_after(game: Game, key: Key) -> Trip {
+  if move_for(key) is some((side, move)) and game.rival?.side != side {
+    game.trip.after_move(side, move)
+  } else {
+    game.trip
   }
 }

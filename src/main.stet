@@ -10,7 +10,7 @@ import ./app { App }
 import ./keys
 import ./view
 
-// Nothing but a key quits, so the claims on `press` say all that there is to say about when.
+// Nothing but a key quits, so the first claim on `press` says all that there is to say about when.
 claim never uses ui.quit except [keys.press]
 
 // Win the middle of the back seat by leaning with the road's bends.
