@@ -2,7 +2,8 @@
 import random { Rng }
 import ./cabin { Cabin }
 import ./child { Move }
-import ./review { Control, Review }
+import ./replay { ReplayControl }
+import ./review { ListControl, Review }
 import ./rival { Level, Rival }
 import ./sides { Pair, Side }
 import ./trip { Trip }
@@ -39,7 +40,8 @@ pub type App { pub readonly game: Game? = none, rng: Rng }
     }
   }
 
-pub type Phase = title | driving | paused | asking_to_quit | resting | arrived | reviewing
+// Which screen is showing. `listing` and `replaying` are the two screens of a review.
+pub type Phase = title | driving | paused | asking_to_quit | resting | arrived | listing | replaying
 
 pub fn App.new(seed: Int) -> App { App { rng: random.new(seed) } }
 
@@ -53,7 +55,10 @@ pub fn App.phase(self) -> Phase {
     return if pause is :asking { :asking_to_quit } else { :paused }
   }
 
-  if game.review is not none { return :reviewing }
+  if game.review is some(review) {
+    return if review.replay is none { :listing } else { :replaying }
+  }
+
   if game.trip.is_over() { return :arrived }
   if game.trip.stop is none { :driving } else { :resting }
 }
@@ -98,7 +103,7 @@ pub fn App.go_on(edit self) {
       :paused => game == Game { ..before, pause: none }
       :resting => game.trip.treats == before.trip.treats and game.trip.leg.cabin == Cabin()
       :arrived => game.trip.treats == Pair { left: 0, right: 0 } and game.trip.leg.cabin == Cabin()
-      :title | :driving | :asking_to_quit | :reviewing => game == before
+      :title | :driving | :asking_to_quit | :listing | :replaying => game == before
     }
   }
 
@@ -114,7 +119,7 @@ pub fn App.go_on(edit self) {
     :paused => game.pause = none
     :resting => game.trip.drive_on()
     :arrived => @start(if game.rival is some(rival) { :computer(rival.level) } else { :friend })
-    :title | :driving | :asking_to_quit | :reviewing => {}
+    :title | :driving | :asking_to_quit | :listing | :replaying => {}
   }
 }
 
@@ -133,7 +138,7 @@ pub spec fn App.differs_only_in_review(self, before: App) -> Bool {
 pub fn App.look_back(edit self) {
   claim @differs_only_in_review(old self)
   claim if (old self).phase() is :resting | :arrived {
-    @phase() is :reviewing
+    @phase() is :listing
   } else {
     self == old self
   }
@@ -143,10 +148,29 @@ pub fn App.look_back(edit self) {
   }
 }
 
-pub fn App.steer_review(edit self, control: Control) {
+pub fn App.steer_list(edit self, control: ListControl) {
   claim @differs_only_in_review(old self)
 
-  if edit @game is some(game) and edit game.review is some(review) { review.steer(control) }
+  if @phase() is not :listing { return }
+  if edit @game is some(game) and edit game.review is some(review) { review.steer_list(control) }
+}
+
+pub fn App.steer_replay(edit self, control: ReplayControl) {
+  claim @differs_only_in_review(old self)
+
+  if edit @game is some(game) and edit game.review is some(review) { review.steer_replay(control) }
+}
+
+pub fn App.advance_replay(edit self) {
+  claim @differs_only_in_review(old self)
+
+  if edit @game is some(game) and edit game.review is some(review) { review.advance_replay() }
+}
+
+pub fn App.hold_replay(edit self) {
+  claim @differs_only_in_review(old self)
+
+  if edit @game is some(game) and edit game.review is some(review) { review.hold_replay() }
 }
 
 // Goes from a replay to the list, or from the list to the stop.

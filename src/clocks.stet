@@ -31,8 +31,8 @@ pub fn run_replay(edit app: App, fits_terminal: Bool) {
 
   // Holding a replay again changes nothing, so that needn't wait for a handler.
   if not fits_terminal {
-    app.steer_review(:hold)
+    app.hold_replay()
   } else if ui.every("frame", tick_time * replay.slowdown) {
-    app.steer_review(:advance)
+    app.advance_replay()
   }
 }

@@ -3,7 +3,8 @@ import extra/term_ui as ui
 import extra/tui { Key }
 import ./app { App, Game, Opponent }
 import ./child { Move }
-import ./review { Control }
+import ./replay { ReplayControl }
+import ./review { ListControl }
 import ./sides { Side }
 import ./trip { Trip }
 
@@ -29,10 +30,14 @@ table opponent_for(key: Key) -> Opponent? {
   else       => none
 }
 
-table control_for(key: Key) -> Control? {
-  :up or :char('w')    => :up
-  :down or :char('s')  => :down
-  :enter               => :play
+table list_control_for(key: Key) -> ListControl? {
+  :up or :char('w')   => :up
+  :down or :char('s') => :down
+  :enter              => :play
+  else                => none
+}
+
+table replay_control_for(key: Key) -> ReplayControl? {
   :char(' ')           => :hold_or_resume
   :left or :char('a')  => :step_back
   :right or :char('d') => :step_on
@@ -85,15 +90,19 @@ fn press(edit app: App, key: Key) {
 
   // Off the road, the children's keys do nothing but steer a review that's open, so mashing them
   // can't skip a stop or end a trip.
-  claim if move_for(key) is not none and phase is not :driving | :reviewing { app == old app }
+  claim if move_for(key) is not none and phase is not :driving | :listing | :replaying {
+    app == old app
+  }
 
-  // R opens a review at a stop, and does nothing anywhere else.
+  // R opens the list at a stop, and does nothing anywhere else.
   claim if key == :char('r') {
-    if phase is :resting | :arrived { app.phase() is :reviewing } else { app == old app }
+    if phase is :resting | :arrived { app.phase() is :listing } else { app == old app }
   }
 
   // Looking back changes nothing, whatever is pressed there.
-  claim if key == :char('r') or phase is :reviewing { app.differs_only_in_review(old app) }
+  claim if key == :char('r') or phase is :listing | :replaying {
+    app.differs_only_in_review(old app)
+  }
 
   match (app.phase(), key) {
     (:title | :arrived, :char('q')) | (:asking_to_quit, :char('y')) => ui.quit()
@@ -101,8 +110,9 @@ fn press(edit app: App, key: Key) {
     (:asking_to_quit, :char('n') | :escape) => app.pause()
     (:asking_to_quit, _) => {}
     (:title, _) => if opponent_for(key) is some(opponent) { app.start(opponent) }
-    (:reviewing, :char('q') | :escape) => app.go_back()
-    (:reviewing, _) => if control_for(key) is some(control) { app.steer_review(control) }
+    (:listing | :replaying, :char('q') | :escape) => app.go_back()
+    (:listing, _) => if list_control_for(key) is some(control) { app.steer_list(control) }
+    (:replaying, _) => if replay_control_for(key) is some(control) { app.steer_replay(control) }
     (:resting | :arrived, :char('r')) => app.look_back()
     (:driving | :resting, :char('p' | 'q') | :escape) => app.pause()
     (:driving, _) => if move_for(key) is some((side, move)) { app.choose(side, move) }

@@ -4,6 +4,9 @@ import ./incident { Incident }
 // The ticks that are shown before an incident, and after it.
 const margin = 20
 
+// What a player can ask of a replay.
+pub type ReplayControl = hold_or_resume | step_back | step_on
+
 pub type Replay {
   pub readonly first: Size,
   pub readonly last: Size,
@@ -44,13 +47,21 @@ pub fn Replay.advance(edit self) {
 
 pub fn Replay.hold(edit self) { @is_held = true }
 
+pub fn Replay.steer(edit self, control: ReplayControl) {
+  match control {
+    :hold_or_resume => @hold_or_resume()
+    :step_back => @step(-1)
+    :step_on => @step(1)
+  }
+}
+
 // From the last frame, it starts again.
-pub fn Replay.hold_or_resume(edit self) {
+fn Replay.hold_or_resume(edit self) {
   if not @is_held { return @hold() }
   @play_from(if @frame == @last { @first } else { @frame })
 }
 
-pub fn Replay.step(edit self, frames: Int) {
+fn Replay.step(edit self, frames: Int) {
   @hold()
   @frame = (@frame + frames).clamp(@first, @last)
 }

@@ -1,11 +1,11 @@
 // Going over a leg at its rest stop: the list of incidents, and the replay of the chosen row.
 import ./incident { Incident, incidents_in }
 import ./leg { Leg }
-import ./replay { Replay }
+import ./replay { Replay, ReplayControl }
 import ./sides { Side }
 
-// The first three are for the list, and the others for a replay.
-pub type Control = up | down | play | hold_or_resume | step_back | step_on | hold | advance
+// What a player can ask of the list.
+pub type ListControl = up | down | play
 
 // Row 0 is the whole leg, and each incident has a row after that.
 pub type Review {
@@ -34,28 +34,28 @@ pub fn Review.new(leg: Leg) -> Review {
   Review { incidents: incidents_in(leg.past), ticks: leg.tick }
 }
 
-pub fn Review.steer(edit self, control: Control) {
-  if edit @replay is some(replay) {
-    match control {
-      :hold_or_resume => replay.hold_or_resume()
-      :step_back => replay.step(-1)
-      :step_on => replay.step(1)
-      :hold => replay.hold()
-      :advance => replay.advance()
-      :up | :down | :play => {}
-    }
-  } else {
-    match control {
-      :up => if @row > 0 { @row -= 1 }
-      :down => if @row < @incidents.size { @row += 1 }
-      :play => @replay = @chosen_replay()
-      :hold_or_resume | :step_back | :step_on | :hold | :advance => {}
-    }
+pub fn Review.steer_list(edit self, control: ListControl) {
+  match control {
+    :up => if @row > 0 { @row -= 1 }
+    :down => if @row < @incidents.size { @row += 1 }
+    :play => @replay = @chosen_replay()
   }
 }
 
 fn Review.chosen_replay(self) -> Replay {
   if @row == 0 { Replay.of_leg(@ticks) } else { Replay.of_incident(@incidents[@row - 1], @ticks) }
+}
+
+pub fn Review.steer_replay(edit self, control: ReplayControl) {
+  if edit @replay is some(replay) { replay.steer(control) }
+}
+
+pub fn Review.advance_replay(edit self) {
+  if edit @replay is some(replay) { replay.advance() }
+}
+
+pub fn Review.hold_replay(edit self) {
+  if edit @replay is some(replay) { replay.hold() }
 }
 
 pub fn Review.close_replay(edit self) { @replay = none }

@@ -41,7 +41,7 @@ test "a replay's frames are the screens that were shown on the road, in every le
     for (tick, picture) in shown {
       expect screen.review().replay?.frame == tick
       expect screen.picture().unmarked() == picture.unmarked()
-      for _ in 0..11 { screen.app.steer_review(:advance) }
+      for _ in 0..11 { screen.app.advance_replay() }
     }
 
     account = screen.trip().stop?.right else panic("it's at a stop")
@@ -66,7 +66,7 @@ fn Screen.watch_every_row(edit self) {
   for row in 0..=@review().incidents.size {
     @press("\r")
     expect @review().row == row
-    while @review().replay?.is_held == false { @app.steer_review(:advance) }
+    while @review().replay?.is_held == false { @app.advance_replay() }
     @wait(2)
     @press("q{down}")
   }
@@ -129,7 +129,7 @@ test "only Esc and Q leave the list or a replay" {
   expect screen.picture() == before
   screen.press("wasd{up}{down}{left}{right} \r\r\r")
   screen.wait(5)
-  expect screen.app.phase() is :reviewing and screen.trip().leg == leg
+  expect screen.app.phase() is :listing | :replaying and screen.trip().leg == leg
 }
 
 type Step = press(key: u8) | wait | skip(frames: u8) | resize(columns: u8, rows: u8)
@@ -144,14 +144,14 @@ test "any keys, at any time and size, leave the stop as it was" (seed: Int, step
     match step {
       :press(key) => screen.press("{Char(keys[key % keys.size])}")
       :wait => screen.wait(4)
-      :skip(frames) => for _ in 0..frames { screen.app.steer_review(:advance) }
+      :skip(frames) => for _ in 0..frames { screen.app.advance_replay() }
       :resize(columns, rows) => screen.resize((Int(columns), Int(rows) / 4))
     }
   }
 
   screen.resize((80, 24))
   for _ in 0..2 {
-    if screen.app.phase() is :reviewing { screen.press("q") }
+    if screen.app.phase() is :listing | :replaying { screen.press("q") }
   }
 
   expect screen.picture() == stop

@@ -27,7 +27,7 @@ pub fn picture(app: App, palette: ColorSupport) -> Frame {
   }
 
   if app.phase() is :driving | :resting { frame.put(71, 0, "P pause", ink(paint.gray)) }
-  if app.phase() is not :reviewing { draw_keys(edit frame, app.game?.rival) }
+  if app.phase() is not :listing | :replaying { draw_keys(edit frame, app.game?.rival) }
   frame
 }
 

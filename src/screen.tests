@@ -112,7 +112,7 @@ pub fn Screen.at_replay_frame(route: Route, frame: Size, palette: ColorSupport) 
   var screen = Screen(seed: 21, palette: palette)
   screen.drive_through(route)
   screen.press("r\r")
-  for _ in 0..frame { screen.app.steer_review(:step_on) }
+  for _ in 0..frame { screen.app.steer_replay(:step_on) }
   screen
 }
 
