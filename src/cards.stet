@@ -3,7 +3,7 @@ import extra/tui { Frame }
 import ./paint { bold, color_of, ink, name_of, put_centered }
 import ./rest_stop { Account, treats_per_scolding, winner_bonus }
 import ./road { Route }
-import ./sides { Pair, Side }
+import ./sides { Side }
 import ./trip { Trip }
 
 // A row of upholstery is left between a prompt and the children's heads.
@@ -63,7 +63,8 @@ table stop_after(route: Route) -> Str {
   :pass    => "WE'RE HERE: GRANDMA'S HOUSE"
 }
 
-pub fn draw_rest_stop(edit frame: Frame, trip: Trip, accounts: Pair<Account>) {
+pub fn draw_rest_stop(edit frame: Frame, trip: Trip) {
+  accounts = trip.stop else panic("the car isn't at a stop")
   put_centered(edit frame, 1, stop_after(trip.leg.route), bold(paint.white))
   for side in Side.all {
     column = if side is :left { 6 } else { 46 }

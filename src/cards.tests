@@ -1,5 +1,6 @@
 // These tests read a rest stop's card off the screen, and compare it with the trip's accounts.
 import ./screen { Picture, Screen, ada_topples, ben_topples, hue_for, hue_of, watch_a_trip }
+import ./sides { Pair }
 
 test "each account is under its own child's name, and adds up to the treats that are drawn" {
   var stops = 0

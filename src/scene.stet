@@ -1,14 +1,14 @@
 // Puts each of the game's screens together from its parts.
 import colors { ColorSupport }
 import extra/tui { Frame }
-import ./app { App, Game }
+import ./app { App }
 import ./back_seat
 import ./cabin { Cabin }
 import ./cards
 import ./leg { Leg }
 import ./mirror
 import ./paint { color_of, ink, screen_columns, screen_rows }
-import ./replay { Replay }
+import ./review { Review }
 import ./review_screens
 import ./rival { Rival }
 import ./road { Route }
@@ -19,43 +19,48 @@ import ./windshield
 pub fn picture(app: App, palette: ColorSupport) -> Frame {
   var frame = Frame.new((screen_columns, screen_rows))
   paint.fill_rows(edit frame, 0, screen_rows, paint.black)
-  if app.game is some(game) {
-    draw_game(edit frame, game, palette)
-  } else {
-    back_seat.draw(edit frame, Cabin(), palette)
-    cards.draw_title(edit frame)
+
+  // The title has no trip to show, and a replay shows it as it was earlier.
+  phase = app.phase()
+  if phase is not :title | :replaying { draw_standings(edit frame, trip_in(app), palette) }
+
+  match phase {
+    :title => draw_title(edit frame, palette)
+    :driving => draw_road(edit frame, trip_in(app).leg)
+    :paused => cards.draw_pause(edit frame)
+    :asking_to_quit => cards.draw_quit_question(edit frame)
+    :resting | :arrived => cards.draw_rest_stop(edit frame, trip_in(app))
+    :listing => review_screens.draw_list(edit frame, review_in(app))
+    :replaying => draw_replay(edit frame, trip_in(app), review_in(app), palette)
   }
 
-  if app.phase() is :driving | :resting { frame.put(71, 0, "P pause", ink(paint.gray)) }
-  if app.phase() is not :listing | :replaying { draw_keys(edit frame, app.game?.rival) }
+  if phase is :driving | :resting { frame.put(71, 0, "P pause", ink(paint.gray)) }
+  if phase is not :listing | :replaying { draw_keys(edit frame, app.game?.rival) }
   frame
 }
 
-fn draw_game(edit frame: Frame, game: Game, palette: ColorSupport) {
-  if game.review?.replay is some(replay) {
-    return draw_replay(edit frame, game.trip, replay, palette)
-  }
+fn trip_in(app: App) -> read Trip { app.game?.trip else panic("only the title has no trip") }
 
-  leg = game.trip.leg
-  draw_header(edit frame, leg, leg.tick)
-  draw_cabin(edit frame, leg.cabin, game.trip.treats, palette)
-  if game.pause is some(pause) {
-    match pause {
-      :waiting => cards.draw_pause(edit frame)
-      :asking => cards.draw_quit_question(edit frame)
-    }
-  } else if game.review is some(review) {
-    review_screens.draw_list(edit frame, review)
-  } else if game.trip.stop is some(accounts) {
-    cards.draw_rest_stop(edit frame, game.trip, accounts)
-  } else {
-    windshield.draw(edit frame, leg, leg.tick)
-    mirror.draw(edit frame, leg.gaze(), leg.cabin)
-  }
+fn review_in(app: App) -> read Review { app.game?.review else panic("no review is open") }
+
+fn draw_title(edit frame: Frame, palette: ColorSupport) {
+  back_seat.draw(edit frame, Cabin(), palette)
+  cards.draw_title(edit frame)
+}
+
+fn draw_standings(edit frame: Frame, trip: Trip, palette: ColorSupport) {
+  draw_header(edit frame, trip.leg, trip.leg.tick)
+  draw_cabin(edit frame, trip.leg.cabin, trip.treats, palette)
+}
+
+fn draw_road(edit frame: Frame, leg: Leg) {
+  windshield.draw(edit frame, leg, leg.tick)
+  mirror.draw(edit frame, leg.gaze(), leg.cabin)
 }
 
 // The stop has been paid by now, so the gauges show the treats that were brought to it.
-fn draw_replay(edit frame: Frame, trip: Trip, replay: Replay, palette: ColorSupport) {
+fn draw_replay(edit frame: Frame, trip: Trip, review: Review, palette: ColorSupport) {
+  replay = review.replay else panic("no replay is open")
   accounts = trip.stop else panic("a leg is only replayed at its stop")
   driven = trip.leg.past[replay.frame]
   draw_header(edit frame, trip.leg, replay.frame)
