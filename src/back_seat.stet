@@ -3,14 +3,15 @@ import colors { ColorSupport }
 import extra/tui { Color, Frame }
 import ./cabin { Cabin }
 import ./child { Stance, max_puff }
-import ./paint { bold, color_of, ink, name_of, put_bar, screen_columns, upholstery }
+import ./layout { cushion_row, gauges_top, screen_columns, seat_top }
+import ./paint { bold, color_of, ink, name_of, put_bar, upholstery }
 import ./parent { patience }
 import ./seat { Seat, strip_count, strip_width }
 import ./sides { Side }
 
-const head_row = 14
-const cushion_row = 19
-const gauge_row = 20
+// The seat's top row is left clear, for what the parent says.
+const head_top = seat_top + 1
+const body_top = head_top + 3
 
 const strip_columns = 3
 const own_seat_columns = (screen_columns - strip_count * strip_columns) / 2
@@ -39,7 +40,7 @@ table pose_of(stance: Stance) -> Pose {
 }
 
 pub fn draw(edit frame: Frame, cabin: Cabin, palette: ColorSupport) {
-  paint.fill_rows(edit frame, head_row - 1, cushion_row - head_row + 1, upholstery)
+  paint.fill_rows(edit frame, seat_top, cushion_row - seat_top, upholstery)
   draw_seams(edit frame)
   draw_strips(edit frame, cabin.seat)
   for side in Side.all {
@@ -49,7 +50,7 @@ pub fn draw(edit frame: Frame, cabin: Cabin, palette: ColorSupport) {
 }
 
 fn draw_seams(edit frame: Frame) {
-  for row in head_row..cushion_row {
+  for row in head_top..cushion_row {
     for column in [own_seat_columns - 1, screen_columns - own_seat_columns] {
       frame.put(column, row, "┊", ink(paint.gray, upholstery))
     }
@@ -75,7 +76,7 @@ fn draw_child(edit frame: Frame, side: Side, reach: Size, pose: Pose, skin: Colo
   elbow = own_seat_columns + reach * strip_columns / strip_width
   column = if side is :left { elbow - body_columns } else { screen_columns - elbow }
   for row, line in pose.body {
-    frame.put(column, head_row + 3 + row, facing(side, line), ink(color_of(side), upholstery))
+    frame.put(column, body_top + row, facing(side, line), ink(color_of(side), upholstery))
   }
 
   head = column + 2 + if side is :left { pose.tilt } else { -pose.tilt }
@@ -86,9 +87,9 @@ fn draw_child(edit frame: Frame, side: Side, reach: Size, pose: Pose, skin: Colo
     ["▗▙█▙█▙▖", "▐     ▌", ""]
   }
 
-  for row, line in hairstyle { frame.put(head, head_row + row, line, hair) }
-  frame.put(head + 1, head_row + 1, facing(side, pose.eyes), bold(paint.black, skin))
-  frame.put(head + 1, head_row + 2, facing(side, pose.mouth), bold(paint.black, skin))
+  for row, line in hairstyle { frame.put(head, head_top + row, line, hair) }
+  frame.put(head + 1, head_top + 1, facing(side, pose.eyes), bold(paint.black, skin))
+  frame.put(head + 1, head_top + 2, facing(side, pose.mouth), bold(paint.black, skin))
 }
 
 fn facing(side: Side, line: Str) -> Text {
@@ -105,26 +106,38 @@ table mirror_image(char: Char) -> Char {
   else => char
 }
 
+const bar_cells = 10
+
+// The gauges are three rows, and each has a name and a reading, and then another name and a count.
 pub fn draw_gauges(edit frame: Frame, side: Side, cabin: Cabin, treats: Size) {
   child = cabin.children.of(side)
-  column = if side is :left { 2 } else { 44 }
-  frame.put(column, gauge_row, name_of(side), bold(color_of(side)))
+  name_column = layout.column_of(side)
+  reading_column = name_column + 6
+  (stance_row, puff_row, blame_row) = (gauges_top, gauges_top + 1, gauges_top + 2)
+
+  frame.put(name_column, stance_row, name_of(side), bold(color_of(side)))
   if child.is_off_balance() {
-    frame.put(column + 6, gauge_row, "OFF BALANCE", bold(paint.black, paint.yellow))
+    frame.put(reading_column, stance_row, "OFF BALANCE", bold(paint.black, paint.yellow))
   } else {
-    frame.put(column + 6, gauge_row, child.stance.name, ink(paint.white))
+    frame.put(reading_column, stance_row, child.stance.name, ink(paint.white))
   }
 
-  frame.put(column + 18, gauge_row, "treats", ink(paint.gray))
-  frame.put(column + 28, gauge_row, "{treats}", ink(paint.yellow))
-  frame.put(column, gauge_row + 1, "puff", ink(paint.gray))
-  put_bar(edit frame, column + 6, gauge_row + 1, 10, (child.puff, max_puff), paint.green)
-  frame.put(column + 18, gauge_row + 1, "territory", ink(paint.gray))
-  frame.put(column + 28, gauge_row + 1, cabin.territory.of(side).with_commas(), ink(color_of(side)))
+  frame.put(name_column, puff_row, "puff", ink(paint.gray))
+  put_bar(edit frame, reading_column, puff_row, bar_cells, (child.puff, max_puff), paint.green)
 
-  frame.put(column, gauge_row + 2, "blame", ink(paint.gray))
+  frame.put(name_column, blame_row, "blame", ink(paint.gray))
   toward_scolding = (cabin.blame.of(side) % patience, patience)
-  put_bar(edit frame, column + 6, gauge_row + 2, 10, toward_scolding, paint.red)
-  frame.put(column + 18, gauge_row + 2, "scoldings", ink(paint.gray))
-  frame.put(column + 28, gauge_row + 2, "{cabin.scoldings(side)}", ink(paint.red))
+  put_bar(edit frame, reading_column, blame_row, bar_cells, toward_scolding, paint.red)
+
+  territory = cabin.territory.of(side).with_commas()
+  put_count(edit frame, side, stance_row, "treats", "{treats}", paint.yellow)
+  put_count(edit frame, side, puff_row, "territory", territory, color_of(side))
+  put_count(edit frame, side, blame_row, "scoldings", "{cabin.scoldings(side)}", paint.red)
+}
+
+fn put_count(edit frame: Frame, side: Side, row: Int, name: Str, count: Str, color: Color) {
+  name_column = layout.column_of(side) + 18
+  count_column = name_column + 10
+  frame.put(name_column, row, name, ink(paint.gray))
+  frame.put(count_column, row, count, ink(color))
 }

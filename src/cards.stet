@@ -1,5 +1,6 @@
 // Draws the cards that take the windshield's place: the title, a pause and a rest stop.
 import extra/tui { Frame }
+import ./layout
 import ./paint { bold, color_of, ink, name_of, put_centered }
 import ./rest_stop { Account, treats_per_scolding, winner_bonus }
 import ./road { Route }
@@ -7,10 +8,8 @@ import ./sides { Side }
 import ./trip { Trip }
 
 // A row of upholstery is left between a prompt and the children's heads.
-const prompt_row = 12
-
 pub fn draw_prompt(edit frame: Frame, words: Str) {
-  put_centered(edit frame, prompt_row, " {words} ", bold(paint.black, paint.green))
+  put_centered(edit frame, layout.dashboard_row, " {words} ", bold(paint.black, paint.green))
 }
 
 const lessons: [(Str, Str)] = [

@@ -1,13 +1,13 @@
 // Draws the parent's eyes in the mirror, and what they say.
 import extra/tui { Color, Frame }
 import ./cabin { Cabin }
+import ./layout { cushion_row, screen_columns, seat_top, windshield_top }
 import ./paint { bold, ink, name_of, put_centered }
 import ./parent { Gaze }
 import ./sides { Side }
 
-const top_row = 1
-const speech_row = 13
-const inner_columns = 20
+const glass_columns = 20
+const rim_columns = glass_columns + 4
 
 // The parent's face. A terminal with 16 colors shows it as red, which has to mean a look.
 const flushed = Color.numbered(223)
@@ -32,23 +32,23 @@ pub fn draw(edit frame: Frame, gaze: Gaze, cabin: Cabin) {
   rim = bold(paint.black, look.rim)
   glass = bold(paint.black, if gaze is :mirror { flushed } else { paint.white })
   for row, line in [look.brows, look.eyes] {
-    put_centered(edit frame, top_row + row, " ".repeat(inner_columns + 4), rim)
-    put_centered(edit frame, top_row + row, " ".repeat(inner_columns), glass)
-    put_centered(edit frame, top_row + row, line, glass)
+    put_centered(edit frame, windshield_top + row, " ".repeat(rim_columns), rim)
+    put_centered(edit frame, windshield_top + row, " ".repeat(glass_columns), glass)
+    put_centered(edit frame, windshield_top + row, line, glass)
   }
 
-  put_centered(edit frame, top_row + 2, " ".repeat(inner_columns + 4), rim)
-  put_centered(edit frame, top_row + 2, look.caption, rim)
+  put_centered(edit frame, windshield_top + 2, " ".repeat(rim_columns), rim)
+  put_centered(edit frame, windshield_top + 2, look.caption, rim)
 
   // The children's eyes are on the seat, so its edges repeat the warning.
   if gaze is not :road {
-    for row in speech_row..speech_row + 6 {
-      for column in [0, paint.screen_columns - 2] { frame.put(column, row, "!!", rim) }
+    for row in seat_top..cushion_row {
+      for column in [0, screen_columns - 2] { frame.put(column, row, "!!", rim) }
     }
   }
 
   if speech(cabin) is some(words) {
-    put_centered(edit frame, speech_row, " \"{words}\" ", ink(paint.black, paint.white))
+    put_centered(edit frame, seat_top, " \"{words}\" ", ink(paint.black, paint.white))
   }
 }
 

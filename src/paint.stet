@@ -2,10 +2,6 @@
 import extra/tui { Color, Frame, Style }
 import ./sides { Side }
 
-// The game is drawn at this size, in the middle of the terminal.
-pub const screen_columns = 80
-pub const screen_rows = 24
-
 pub const black = Color.numbered(233)
 pub const upholstery = Color.numbered(237)
 pub const gray = Color.numbered(245)

@@ -2,7 +2,8 @@
 import extra/tui { Frame }
 import ./cards
 import ./incident { Incident }
-import ./paint { bold, color_of, ink, name_of, put_centered, screen_columns }
+import ./layout { column_of, keys_row, screen_columns, windshield_top }
+import ./paint { bold, color_of, ink, name_of, put_centered }
 import ./past { Figures }
 import ./replay { Replay }
 import ./review { Review }
@@ -88,14 +89,14 @@ pub fn mark_replay(edit frame: Frame, replay: Replay, figures: Pair<Figures>) {
   status = [Text("REPLAY"), "{time_of(replay.frame)}, frame {replay.frame}", pace]
   for line, words in status {
     style = if line == 0 { bold(paint.black, paint.green) } else { ink(paint.white) }
-    frame.put(0, 1 + line, "  {words}".pad_end(corner_columns), style)
+    frame.put(0, windshield_top + line, "  {words}".pad_end(corner_columns), style)
   }
 
   keys = ["Space    {what_space_does(replay)}", "←→, A D  step", "Esc, Q   back"]
   for line, words in keys {
     frame.put(
       screen_columns - corner_columns,
-      1 + line,
+      windshield_top + line,
       "  {words}".pad_end(corner_columns),
       ink(paint.white),
     )
@@ -103,13 +104,8 @@ pub fn mark_replay(edit frame: Frame, replay: Replay, figures: Pair<Figures>) {
 
   for side in Side.all {
     Figures { moved, car, blame, .. } = figures.of(side)
-    column = if side is :left { 2 } else { 44 }
-    frame.put(
-      column,
-      paint.screen_rows - 1,
-      "moved {moved}, car {car}, blame {blame}",
-      bold(color_of(side)),
-    )
+    words = "moved {moved}, car {car}, blame {blame}"
+    frame.put(column_of(side), keys_row, words, bold(color_of(side)))
   }
 }
 

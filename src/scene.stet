@@ -5,9 +5,10 @@ import ./app { App }
 import ./back_seat
 import ./cabin { Cabin }
 import ./cards
+import ./layout { column_of, header_row, keys_row, screen_columns, screen_rows }
 import ./leg { Leg }
 import ./mirror
-import ./paint { color_of, ink, screen_columns, screen_rows }
+import ./paint { color_of, ink }
 import ./review { Review }
 import ./review_screens
 import ./rival { Rival }
@@ -15,6 +16,12 @@ import ./road { Route }
 import ./sides { Pair, Side }
 import ./trip { Trip }
 import ./windshield
+
+// The header has the leg's name, a bar of how much of it has been driven, and the offer to pause.
+const leg_name_column = 2
+const progress_column = 22
+const progress_cells = 36
+const pause_offer_column = 71
 
 pub fn picture(app: App, palette: ColorSupport) -> Frame {
   var frame = Frame.new((screen_columns, screen_rows))
@@ -34,7 +41,10 @@ pub fn picture(app: App, palette: ColorSupport) -> Frame {
     :replaying => draw_replay(edit frame, trip_in(app), review_in(app), palette)
   }
 
-  if phase is :driving | :resting { frame.put(71, 0, "P pause", ink(paint.gray)) }
+  if phase is :driving | :resting {
+    frame.put(pause_offer_column, header_row, "P pause", ink(paint.gray))
+  }
+
   if phase is not :listing | :replaying { draw_keys(edit frame, app.game?.rival) }
   frame
 }
@@ -80,19 +90,20 @@ fn draw_cabin(edit frame: Frame, cabin: Cabin, treats: Pair<Size>, palette: Colo
 }
 
 fn draw_header(edit frame: Frame, leg: Leg, tick: Size) {
-  frame.put(2, 0, "{Int(leg.route) + 1}/{Route.all.size} {leg.route.title}", ink(paint.white))
-  paint.put_bar(edit frame, 22, 0, 36, (tick, leg.road.length()), paint.gray)
-  frame.put(59, 0, "stop", ink(paint.gray))
+  name = "{Int(leg.route) + 1}/{Route.all.size} {leg.route.title}"
+  frame.put(leg_name_column, header_row, name, ink(paint.white))
+  driven = (tick, leg.road.length())
+  paint.put_bar(edit frame, progress_column, header_row, progress_cells, driven, paint.gray)
+  frame.put(progress_column + progress_cells + 1, header_row, "stop", ink(paint.gray))
 }
 
 fn draw_keys(edit frame: Frame, computer: Rival?) {
-  row = screen_rows - 1
-  frame.put(2, row, "D lean  S brace  A retreat  W sit", ink(color_of(:left)))
+  frame.put(column_of(:left), keys_row, "D lean  S brace  A retreat  W sit", ink(color_of(:left)))
   right = if computer is some(rival) {
     "the {rival.level.name} computer"
   } else {
     "← lean  ↓ brace  → retreat  ↑ sit"
   }
 
-  frame.put(44, row, right, ink(color_of(:right)))
+  frame.put(column_of(:right), keys_row, right, ink(color_of(:right)))
 }

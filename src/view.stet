@@ -5,7 +5,8 @@ import extra/tui { Frame }
 import ./app { App }
 import ./clocks
 import ./keys
-import ./paint { screen_columns, screen_rows }
+import ./layout { screen_columns, screen_rows }
+import ./paint
 import ./scene
 
 // This runs again after every key or timer, so the state changes only inside a handler.

@@ -1,12 +1,10 @@
 // Draws the road ahead, and the dashboard that describes it. A bend is painted in the color of the
 // child whom it throws toward the middle.
 import extra/tui { Color, Frame }
+import ./layout { dashboard_row, screen_columns, windshield_top }
 import ./leg { Leg }
-import ./paint { bold, color_of, ink, screen_columns }
+import ./paint { bold, color_of, ink }
 import ./road { Road, Route, Stretch, sight_ticks, ticks_per_second }
-
-const top_row = 1
-const dashboard_row = 12
 
 // The picture has two pixels in each cell, one above the other.
 const sky_lines = 6
@@ -53,14 +51,14 @@ pub fn draw(edit frame: Frame, leg: Leg, tick: Size) {
     for column in 0..screen_columns {
       upper = sky_pixel(scenery, heading, column, 2 * row)
       lower = sky_pixel(scenery, heading, column, 2 * row + 1)
-      put_pixels(edit frame, column, top_row + row, upper, lower)
+      put_pixels(edit frame, column, windshield_top + row, upper, lower)
     }
   }
 
   for row in 0..ground_lines / 2 {
     far = crossing(leg.road, tick, 2 * row)
     near = crossing(leg.road, tick, 2 * row + 1)
-    screen_row = top_row + sky_lines / 2 + row
+    screen_row = windshield_top + sky_lines / 2 + row
     for column in 0..screen_columns {
       upper = ground_pixel(scenery, far, column)
       put_pixels(edit frame, column, screen_row, upper, ground_pixel(scenery, near, column))
@@ -128,19 +126,28 @@ fn draw_arrows(edit frame: Frame, row: Int, road: Crossing) {
   frame.put(column, row, arrows, bold(paint.white, :numbered(tarmac_of(road.stretch))))
 }
 
+// The dashboard gives the road now, and then the next change in sight. Each has when, and then
+// what.
+data DashboardColumns { when: Int, what: Int }
+
+const now_columns = DashboardColumns { when: 2, what: 8 }
+const next_columns = DashboardColumns { when: 44, what: 53 }
+
 fn draw_dashboard(edit frame: Frame, road: Road, tick: Size) {
   now = road.at(tick)
-  frame.put(2, dashboard_row, "now", ink(paint.gray))
-  frame.put(8, dashboard_row, "{describe(now)} {arrows_of(now)}", bold(text_color(now)))
+  frame.put(now_columns.when, dashboard_row, "now", ink(paint.gray))
+  frame.put(now_columns.what, dashboard_row, label_of(now), bold(text_color(now)))
   for ticks in 1..=sight_ticks {
     next = road.at(tick + ticks)
     if next == now { continue }
     seconds = (F64(ticks) / F64(ticks_per_second)).to_fixed(1)
-    frame.put(44, dashboard_row, "in {seconds}s", ink(paint.gray))
-    frame.put(53, dashboard_row, "{describe(next)} {arrows_of(next)}", ink(text_color(next)))
+    frame.put(next_columns.when, dashboard_row, "in {seconds}s", ink(paint.gray))
+    frame.put(next_columns.what, dashboard_row, label_of(next), ink(text_color(next)))
     return
   }
 }
+
+fn label_of(stretch: Stretch) -> Text { "{describe(stretch)} {arrows_of(stretch)}" }
 
 pub fn describe(stretch: Stretch) -> Text {
   match stretch {
