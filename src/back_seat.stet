@@ -18,11 +18,15 @@ const own_seat_columns = (screen_columns - strip_count * strip_columns) / 2
 const body_columns = 11
 
 const cushion = Color.numbered(240)
+const empty_strip = Color.numbered(243)
+const skin_tone = Color.numbered(222)
+const auburn = Color.numbered(130)
+const brown = Color.numbered(94)
 
 // With only 16 colors, a skin tone turns into the red of a look or the yellow of Ada's body or
 // hair.
 fn skin_in(palette: ColorSupport) -> Color {
-  if palette is :ansi16 { :white } else { :numbered(222) }
+  if palette is :ansi16 { :white } else { skin_tone }
 }
 
 // A pose is drawn for the left child, and flipped for the right. `tilt` moves the head toward the
@@ -62,7 +66,7 @@ fn draw_strips(edit frame: Frame, seat: Seat) {
   paint.fill_rows(edit frame, cushion_row, 1, cushion)
   for strip in 0..strip_count {
     column = own_seat_columns + strip * strip_columns
-    frame.put(column, cushion_row, " · ", ink(paint.white, :numbered(243)))
+    frame.put(column, cushion_row, " · ", ink(paint.white, empty_strip))
     for side in Side.all {
       if seat.holds(side, strip) {
         frame.put(column, cushion_row, " {name_of(side)[..1]} ", ink(paint.black, color_of(side)))
@@ -80,7 +84,7 @@ fn draw_child(edit frame: Frame, side: Side, reach: Size, pose: Pose, skin: Colo
   }
 
   head = column + 2 + if side is :left { pose.tilt } else { -pose.tilt }
-  hair = ink(:numbered(if side is :left { 130 } else { 94 }), upholstery)
+  hair = ink(if side is :left { auburn } else { brown }, upholstery)
   hairstyle = if side is :left {
     ["▄█████▄", "█     █", "▀     ▀"]
   } else {

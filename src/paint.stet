@@ -1,4 +1,5 @@
-// The colors, and small helpers for drawing.
+// The colors that the screen's parts share, and small helpers for drawing. A color that only one
+// module needs is named there.
 import extra/tui { Color, Frame, Style }
 import ./sides { Side }
 
@@ -10,12 +11,16 @@ pub const red = Color.numbered(203)
 pub const yellow = Color.numbered(226)
 pub const green = Color.numbered(114)
 
+const orange = Color.numbered(214)
+const blue = Color.numbered(45)
+const empty_bar = Color.numbered(240)
+
 pub fn name_of(child: Side) -> Str {
   if child is :left { "Ada" } else { "Ben" }
 }
 
 pub fn color_of(child: Side) -> Color {
-  :numbered(if child is :left { 214 } else { 45 })
+  if child is :left { orange } else { blue }
 }
 
 pub fn ink(color: Color, background: Color = black) -> Style { Style { color, background } }
@@ -63,6 +68,6 @@ pub fn put_bar(
 ) {
   (amount, whole) = share
   filled = filled_cells(amount, whole, width)
-  frame.put(column, row, "─".repeat(width), ink(:numbered(240)))
+  frame.put(column, row, "─".repeat(width), ink(empty_bar))
   frame.put(column, row, "■".repeat(filled), ink(color))
 }

@@ -28,6 +28,9 @@ table tarmac_of(stretch: Stretch) -> u8 {
   :braking         => 124
 }
 
+// The curbs, and the dashes down the middle of a straight.
+const markings: u8 = 252
+
 // The arrows point the way that the children are thrown.
 table arrows_of(stretch: Stretch) -> Str {
   :straight               => ""
@@ -85,29 +88,56 @@ fn turn_of(stretch: Stretch) -> Int {
   if stretch is :bend(_, _) { stretch.slide(:right) } else { 0 }
 }
 
+// The hills slide by one column for each so much that the car has turned, as `turn_of` counts it.
+const heading_per_column = 40.0
+
+// The skyline is a level, with a slow wave on it for the hills and a quick one for their crags. The
+// bearing's divisors set the waves' lengths, and the other numbers are heights in pixels, which
+// each leg's scenery scales.
 fn sky_pixel(scenery: Scenery, heading: Int, column: Int, line: Int) -> u8 {
-  bearing = F64(column) + F64(heading) / 40.0
-  height = scenery.hill_height * (1.5 + (bearing / 7.0).sin() * 0.7 + (bearing / 2.9).sin() * 0.4)
+  bearing = F64(column) + F64(heading) / heading_per_column
+  (level, hill, crag) = (1.5, (bearing / 7.0).sin() * 0.7, (bearing / 2.9).sin() * 0.4)
+  height = scenery.hill_height * (level + hill + crag)
   if F64(sky_lines - line) <= height { scenery.hills } else { scenery.sky }
 }
 
+// Half of the road's width, in columns.
+const half_width_at_car = 26.0
+const half_width_at_horizon = 3.0
+
+// How long the car takes to pass one stripe of the ground, or one dash.
+const stripe_ticks = 8
+
 // Line 0 is at the horizon, and the last line is under the car.
 fn crossing(road: Road, tick: Size, line: Int) -> Crossing {
+  // This runs from 0 under the car to 1 at the horizon.
   depth = F64(ground_lines - 1 - line) / F64(ground_lines - 1)
+
+  // How far ahead the line is. For perspective, 0.4 of that grows evenly with the depth and 0.6
+  // with its square, so that a far line covers more road than a near one.
   ticks = (F64(sight_ticks) * depth * (0.4 + 0.6 * depth)).to_int_clamped(0, sight_ticks)
+
+  // How far the bends on the way will have taken the road to the right.
   var heading = 0, drift = 0
   for ahead in 0..ticks {
     heading += turn_of(road.at(tick + ahead))
     drift += heading
   }
 
+  // A column spans 200 of drift at the car, and 38 more for each tick ahead, where things look
+  // smaller.
+  drift_per_column = 200.0 + 38.0 * F64(ticks)
   Crossing {
     stretch: road.at(tick + ticks),
-    center: F64(screen_columns) / 2.0 + F64(drift) / (200.0 + 38.0 * F64(ticks)),
-    half_width: 26.0 - 23.0 * depth,
-    is_light: (tick + ticks) / 8 % 2 == 0,
+    center: F64(screen_columns) / 2.0 + F64(drift) / drift_per_column,
+    half_width: half_width_at_car - (half_width_at_car - half_width_at_horizon) * depth,
+    is_light: (tick + ticks) / stripe_ticks % 2 == 0,
   }
 }
+
+// These are measured from 0 at the road's center to 1 at its edge.
+const dash_ends = 0.04
+const curb_begins = 0.92
 
 fn ground_pixel(scenery: Scenery, road: Crossing, column: Int) -> u8 {
   across = (F64(column) + 0.5 - road.center).abs() / road.half_width
@@ -115,8 +145,8 @@ fn ground_pixel(scenery: Scenery, road: Crossing, column: Int) -> u8 {
     return scenery.ground[if road.is_light { 1 } else { 0 }]
   }
 
-  if across > 0.92 { return 252 }
-  if across < 0.04 and road.is_light and road.stretch is :straight { return 252 }
+  if across > curb_begins { return markings }
+  if across < dash_ends and road.is_light and road.stretch is :straight { return markings }
   tarmac_of(road.stretch)
 }
 

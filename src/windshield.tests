@@ -6,7 +6,7 @@ import ./screen {
 }
 import ./sides { Side }
 
-const markings = Color.numbered(252)
+const due_markings = Color.numbered(252)
 
 // The color of the child who's thrown toward the middle, or red if both are.
 fn due_hue(stretch: Stretch) -> Hue {
@@ -50,7 +50,7 @@ fn Picture.tarmac(self, route: Route, line: Size) -> List<(Int, Color)> {
   for column, cell in @rows[11 - line / 2] {
     color = cell.pixel(is_upper: line % 2 == 1)
     is_ground = scenery_of(route).ground.any(number => color == :numbered(number))
-    if not is_ground and color != markings { pixels.push((column, color)) }
+    if not is_ground and color != due_markings { pixels.push((column, color)) }
   }
 
   pixels
