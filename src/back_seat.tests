@@ -178,19 +178,19 @@ test "each child is drawn in their own pose, with their elbow as far as they've 
   })
 }
 
-// The eyes are on a face, which is all of their row that isn't drawn on the upholstery.
-fn Picture.eyes(self) -> List<Text> {
-  faces =
-    @rows[15].chunks_by(cell => cell.background).filter(run => run[0].background != upholstery)
+// What's on each child's face in a row. A face is all of it that isn't drawn on the upholstery.
+fn Picture.features(self, row: Size) -> List<Text> {
+  runs = @rows[row][2..78].chunks_by(cell => cell.background)
+  faces = runs.filter(run => run[0].background != upholstery)
   faces.map(face => Text(face.map(cell => "{cell.char}").join("").trim()))
 }
 
 test "children who lean glare at each other, and both screw up their eyes to brace" {
   var screen = Screen(seed: 21)
   screen.press("dj")
-  expect screen.picture().eyes() == ["¬ ¬", "⌐ ⌐"]
+  expect screen.picture().features(15) == ["¬ ¬", "⌐ ⌐"]
   screen.press("sk")
-  expect screen.picture().eyes() == ["> <", "> <"]
+  expect screen.picture().features(15) == ["> <", "> <"]
 }
 
 test "in 16 colors, Ada's face isn't the color of her body" {
@@ -224,12 +224,19 @@ test "in 16 colors, no face is red or the color of a body or hair, in any pose" 
   expect_clear_faces(Picture.of(frame))
 }
 
-test "in 16 colors, the faces are clear on the title, and on each leg's road, stop and replay" {
+test "in 16 colors, the faces are clear on the title, and on each leg's road, look, stop and replay" {
   var screen = Screen("", seed: 21, palette: :ansi16)
   expect_clear_faces(screen.picture())
   screen.press("4")
   for _ in Route.all {
     expect_clear_faces(screen.picture())
+    while screen.trip().leg.gaze() is not :mirror { screen.app.advance() }
+    watched = screen.picture()
+    expect watched.words(3, 28, 52) == "WATCHING"
+      and is_red_in_16_colors(watched.rows[3][28].background)
+    expect watched.features(15) == ["o o", "o o"] and watched.features(16) == ["‿", "‿"]
+    expect_clear_faces(watched)
+
     screen.drive_to_stop()
     expect_clear_faces(screen.picture())
     screen.press("r\r")

@@ -1,7 +1,5 @@
 // These tests read the mirror off the screen, and compare it with where the parent is looking.
-import extra/tui
-import ./road { Route }
-import ./screen { Hue, Picture, Screen, hue_of, in_16_colors, watch_a_trip }
+import ./screen { Hue, Picture, Screen, hue_of, is_red_in_16_colors, watch_a_trip }
 
 table due_sign(gaze: Gaze) -> (Str, Hue) {
   :road    => ("eyes on the road", :gray)
@@ -86,31 +84,6 @@ test "in 16 colors, the mirror's glass and rim are red only in a look" {
   draw(edit frame, gaze, Cabin())
   for run in frame.runs()[1..4].flat_map(runs => copy runs) {
     if run.style.background is :usual { continue }
-    codes = tui.format_runs([run], :ansi16)
-    expect (codes.contains(";41m") or codes.contains(";101m")) == (gaze is :mirror)
-  }
-}
-
-test "in 16 colors, no leg's sky and no child's face has the color of the rim in a look" {
-  var screen = Screen(seed: 21, palette: :ansi16)
-  for route in Route.all {
-    while screen.trip().leg.gaze() is not :mirror { screen.app.advance() }
-    picture = screen.picture()
-    expect screen.trip().leg.route == route and picture.sign().0 == "WATCHING"
-    rim = in_16_colors(picture.rows[3][28].background)
-
-    for row in picture.rows[1..4] {
-      for cell in row[..28] + row[52..] {
-        expect in_16_colors(cell.color) != rim and in_16_colors(cell.background) != rim
-      }
-    }
-
-    // Both children are sitting, and their features are drawn on their faces.
-    features = picture.rows[15..17].flat_map(row => row.filter(cell => cell.char is 'o' | '‿'))
-    expect features.size == 6
-    for cell in features { expect in_16_colors(cell.background) != rim }
-
-    screen.drive_to_stop()
-    screen.press("\r")
+    expect is_red_in_16_colors(run.style.background) == (gaze is :mirror)
   }
 }

@@ -158,8 +158,8 @@ pub fn Screen.move_at_random(edit self, edit rng: random.Rng) {
 
 // Plays a whole trip between friends who move at random. It shows `check` the screen about twice a
 // second, and at each rest stop.
-pub fn watch_a_trip(seed: Int, check: fn(Trip, Picture)) {
-  var screen = Screen(seed: seed), rng = random.new(seed)
+pub fn watch_a_trip(seed: Int, palette: ColorSupport = :ansi256, check: fn(Trip, Picture)) {
+  var screen = Screen(seed: seed, palette: palette), rng = random.new(seed)
   while not screen.trip().is_over() {
     screen.app.go_on()
     screen.move_at_random(edit rng)

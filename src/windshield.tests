@@ -156,7 +156,7 @@ fn Swatches.add(edit self, leg: Leg, picture: Picture) {
 
 test "on every leg, the road stands out from the ground, and the hills from the sky" {
   var legs = List.filled(Route.all.size, Swatches {})
-  watch_a_trip(21, (trip, picture) => {
+  watch_a_trip(21, each(:ansi16, :ansi256), (trip, picture) => {
     if trip.stop is none { legs[Int(trip.leg.route)].add(trip.leg, picture) }
   })
 
