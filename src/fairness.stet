@@ -39,22 +39,6 @@ pub proof fn the_whole_road_is_driven(leg: Leg) {
   claim if not leg.is_over() { leg.ahead(0) == leg.road.stretches[leg.tick] }
 }
 
-// A claim can't make a call that edits its argument, so this one is made in code.
-pub fn a_move_favors_neither_side(
-  edit a: Cabin,
-  edit b: Cabin,
-  side: Side,
-  move: Move,
-) -> ProofOnly<Bool> {
-  proved require are_swapped(a, b)
-
-  claim result
-
-  a.choose(side, move)
-  b.choose(side.other(), move)
-  proof_only(are_swapped(a, b))
-}
-
 // The same trip as seen in a mirror: the children have swapped places and treats, and each bend of
 // this leg turns the other way.
 spec fn are_mirror_images(a: Trip, b: Trip) -> Bool {
