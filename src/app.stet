@@ -12,7 +12,7 @@ import ./trip { Trip }
 pub type Opponent = friend | computer(Level)
 
 // A pause shows how to play, or else asks whether to quit.
-pub type Pause = waiting | asking
+pub type Pause = help | quit_question
 
 pub type Game {
   pub readonly trip: Trip,
@@ -52,7 +52,7 @@ pub fn App.phase(self) -> Phase {
 
   game = @game else return :title
   if game.pause is some(pause) {
-    return if pause is :asking { :asking_to_quit } else { :paused }
+    return if pause is :quit_question { :asking_to_quit } else { :paused }
   }
 
   if game.review is some(review) {
@@ -90,7 +90,7 @@ fn next_two(rng: Rng) -> (u64, u64) {
 
 pub fn App.leave_game(edit self) { @game = none }
 
-pub fn App.pause(edit self, pause: Pause = :waiting) {
+pub fn App.pause(edit self, pause: Pause = :help) {
   claim if old @game is some(before) { @game == Game { ..before, pause } }
 
   if edit @game is some(game) { game.pause = pause }

@@ -1,4 +1,5 @@
-// Draws the cards that take the windshield's place: the title, a pause and a rest stop.
+// Draws the four cards that take the windshield's place: the title, a pause's help, the question
+// whether to quit, and a stop's accounts.
 import extra/tui { Frame }
 import ./layout
 import ./paint { bold, color_of, ink, name_of, put_centered }

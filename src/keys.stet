@@ -61,8 +61,8 @@ fn without_caps_lock(key: Key) -> Key {
 fn press(edit app: App, key: Key) {
   spec phase = (old app).phase()
 
-  // This is the whole rule for quitting. There's no trip to lose on the title or at Grandma's, as
-  // `App.phase` claims.
+  // Apart from Ctrl-C, this is the whole rule for quitting. There's no trip to lose on the title or
+  // at Grandma's, as `App.phase` claims.
   claim (ui.quit called) == match phase {
     :title | :arrived => key == :char('q')
     :asking_to_quit => key == :char('y')
@@ -106,7 +106,7 @@ fn press(edit app: App, key: Key) {
 
   match (app.phase(), key) {
     (:title | :arrived, :char('q')) | (:asking_to_quit, :char('y')) => ui.quit()
-    (:paused, :char('q')) => app.pause(:asking)
+    (:paused, :char('q')) => app.pause(:quit_question)
     (:asking_to_quit, :char('n') | :escape) => app.pause()
     (:asking_to_quit, _) => {}
     (:title, _) => if opponent_for(key) is some(opponent) { app.start(opponent) }

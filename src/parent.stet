@@ -5,7 +5,7 @@ import ./road { Route, Slide }
 // `lifting` is the warning, as their eyes leave the road.
 pub type Gaze = road | lifting | mirror
 
-// This much blame earns a scolding.
+// This much blame earns a scolding. The top of seat.stet says why claims spell it out.
 pub const patience = 100
 
 // The blame for a child who moved so many steps toward their sibling in one tick. Moving away isn't

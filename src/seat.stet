@@ -2,6 +2,9 @@
 import ./road { Slide }
 import ./sides { Pair, Side }
 
+// Throughout the program, claims and spec functions spell out the rules' numbers, such as 2400 and
+// 150 for the seat and 100 for a scolding. Keep them so. A claim that used the code's constant
+// would change along with it, and so would still be proved after a slip in that constant.
 pub const strip_count = 16
 pub const strip_width = 150
 pub const seat_width = strip_count * strip_width
