@@ -42,12 +42,12 @@ There are no open questions.
   treats from earlier stops.
 
 **Keys and pauses**
-- Ben's keys do nothing on the road while the computer plays him.
+- Ben's keys do nothing on the road while the computer plays him. Off the road, the children's keys only
+  steer the list and its replays.
 - Shift and Caps Lock change no key, since one player's would act on the other's keys too.
 - P, Esc and Q pause only on the road and at the first two rest stops, and the header offers P just there.
-- M in a pause leaves the trip at once. P and Esc resume any pause, including one that the game made by
-  itself.
-- Q quits at once on the title and at Grandma's, and Ctrl-C does anywhere.
+- Q quits at once on the title and at Grandma's, and Ctrl-C does anywhere. At "Quit this trip?", keys
+  other than Y, N and Esc do nothing.
 - A terminal smaller than 80 by 24 pauses the trip, and holds a replay. The menus' keys still work in it.
 - A hold-up's 0.4 seconds are counted from the last tick, or from when the car set off or resumed if that
   was later, and the game pauses instead of driving the next tick. A replay that's held up plays on.
@@ -62,6 +62,7 @@ There are no open questions.
 - In 16 colors the children's faces are white, so that neither is the color of a body or hair.
 
 **Looking back**
+- R does nothing on the title, on the road or in a pause, even a pause at a stop.
 - The list starts on "Whole leg" each time that it's opened, and keeps its row through a replay.
 - An incident is one child's blamed ticks in one look, and its figures leave out the ticks between them.
   It says "toppled" if any of them was a topple. Rows go by first blamed tick, with Ada first in a tie.
@@ -70,4 +71,4 @@ There are no open questions.
 - A replay's frame N is the moment that tick N began, with the moves made for it and the treats that the
   children had then. Its figures are what that tick did, seen or not.
 - A replay holds on its last frame, where Space starts it again. A step holds it, and stops at its ends.
-- In the list and the replay, no key pauses or leaves the trip, and I, J, K and L do nothing.
+- In the list and the replay, no key drives on, pauses or leaves the trip, and I, J, K and L do nothing.

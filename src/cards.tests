@@ -119,3 +119,20 @@ test "each stop has its own heading, and names the leg that comes next" {
   screen.drive_through(:pass)
   expect screen.picture().words(1) == "WE'RE HERE: GRANDMA'S HOUSE"
 }
+
+test "the first stop of README.md's example is as it's shown there" {
+  var screen = Screen("2", seed: 21)
+  screen.drive_to_stop()
+  picture = screen.picture()
+  expect screen.trip().leg.tick / 20 == 41
+  expect List.filled_by(8, line => picture.words(1 + line)) == [
+    "REST STOP: THE FARM STAND",
+    "Ada Ben",
+    "treats so far 0 treats so far 0",
+    "territory 152 territory 7,230",
+    "0.1 strips on average +0 8.8 strips on average +9",
+    "holding the most +0 holding the most +2",
+    "0 scoldings -0 0 scoldings -0",
+    "treats 0 treats 11",
+  ]
+}
